@@ -1,0 +1,111 @@
+// One job and its invitations, from the day that it's posted until it's delivered or lost.
+import ./calendar { Hour }
+import ./invitation { Invitation, PersonId, Pick, Reply, Status }
+import ./skill { Skills }
+
+// A job's place in the market's list of jobs.
+pub type JobId = Size
+
+pub type Stars = Int where 1 <= it <= 5
+
+// What the client asks for. The client leaves at the deadline if nobody has been hired.
+pub data Brief {
+  title: Text,
+  client: Text,
+  skills: Skills,
+  proposal_hours: Int,
+  posted_at: Hour,
+  deadline: Hour,
+}
+
+pub type Job {
+  pub readonly brief: Brief,
+  pub readonly invitations: List<Invitation> = [],
+  pub readonly closed_at: Hour? = none,
+  pub readonly winner: PersonId? = none,
+  pub readonly review: Stars? = none,
+}
+  // Nobody is invited to the same job twice.
+  claim every later in 0..@invitations.size {
+    every earlier in 0..later {
+      @invitations[earlier].person() != @invitations[later].person()
+    }
+  }
+  // Only the winner's invitation is won, and a job that has a winner is closed.
+  claim every it in @invitations { (it.status == :won) == (@winner == it.person()) }
+  claim if @winner is not none { @closed_at is not none }
+  claim if @review is not none { @winner is not none }
+  // A closed job has no invitation that's still open.
+  claim if @closed_at is not none {
+    every it in @invitations { not it.is_open() }
+  }
+
+pub fn Job.new(brief: Brief) -> Job { Job { brief } }
+
+pub fn Job.is_open(self) -> Bool { @closed_at is none }
+
+// Who is working on it now, if anyone is.
+pub fn Job.worker(self) -> PersonId? {
+  if @review is none { @winner } else { none }
+}
+
+pub fn Job.has_invited(self, person: PersonId) -> Bool {
+  @invitations.any(it => it.person() == person)
+}
+
+pub fn Job.has(self, person: PersonId, status: Status) -> Bool {
+  @invitations.any(it => it.person() == person and it.status == status)
+}
+
+pub fn Job.count(self, status: Status) -> Int { @invitations.count(it => it.status == status) }
+
+pub fn Job.waves_sent(self) -> Int { @invitations.last()?.wave else 0 }
+
+pub fn Job.invite(edit self, pick: Pick, wave: Int, now: Hour) {
+  proved require @is_open() and not @has_invited(pick.person)
+
+  @invitations.push(Invitation { pick, wave, sent_at: now })
+}
+
+pub fn Job.hear(edit self, person: PersonId, reply: Reply, now: Hour) {
+  @invitations = @invitations.map(it => if it.person() == person and it.status == :waiting {
+    it.after(reply, now)
+  } else {
+    it
+  })
+}
+
+// Closes one person's invitation, since they can no longer take the job.
+pub fn Job.withdraw(edit self, person: PersonId, now: Hour) {
+  @invitations = @invitations.map(it => if it.person() == person { it.closed(now) } else { it })
+}
+
+pub fn Job.award(edit self, person: PersonId, now: Hour) {
+  proved require @has(person, :proposed)
+  claim (old @winner) is none and @winner == person and @closed_at == now
+
+  // Whichever invitations were open close at that same moment.
+  claim @invitations.size == old @invitations.size
+  claim every at, it in old @invitations {
+    if it.is_open() { @invitations[at].closed_at == now }
+  }
+
+  @invitations =
+    @invitations.map(it => if it.person() == person { it.accepted(now) } else { it.closed(now) })
+  @winner = person
+  @closed_at = now
+}
+
+// The client leaves without hiring anyone.
+pub fn Job.lose(edit self, now: Hour) {
+  proved require @is_open()
+
+  @invitations = @invitations.map(it => it.closed(now))
+  @closed_at = now
+}
+
+pub fn Job.deliver(edit self, stars: Stars) {
+  proved require @worker() is not none
+
+  @review = stars
+}
