@@ -1,0 +1,151 @@
+// The marketplace's books: everything that the console can observe, and the rules that it can't
+// break. Nothing in this folder knows anybody's hidden talent.
+import ./calendar { Hour }
+import ./freelancer { Departure, Freelancer, Profile, Reason }
+import ./invitation { PersonId, Pick, Reply }
+import ./job { Brief, Job, JobId, Stars }
+
+pub type Market {
+  pub readonly now: Hour,
+  pub readonly people: List<Freelancer> = [],
+  pub readonly jobs: List<Job> = [],
+}
+  // Invitations only ever go to people who have the skills that the job needs.
+  claim every job in @jobs {
+    every it in job.invitations {
+      it.person() < @people.size and @people[it.person()].profile.skills.covers(job.brief.skills)
+    }
+  }
+  // Whoever holds an open invitation is still here, and has room for the job.
+  claim every job in @jobs {
+    every it in job.invitations {
+      if it.is_open() { @people[it.person()].is_available() }
+    }
+  }
+  // Nobody ever works on more jobs than they said they could.
+  claim every id, person in @people {
+    person.jobs_in_hand == @jobs.count(job => job.worker() == id)
+      and person.jobs_in_hand <= person.profile.capacity
+  }
+  claim every job in @jobs {
+    if job.winner is some(winner) { winner < @people.size }
+  }
+  // A job is awarded once. After it has closed, its winner and its invitations never change.
+  claim every method { keeps_closed_jobs((old self).jobs, @jobs) }
+
+spec fn keeps_closed_jobs(before: [Job], after: [Job]) -> Bool {
+  before.size <= after.size and every id, job in before {
+    if not job.is_open() {
+      after[id].winner == job.winner
+        and after[id].closed_at == job.closed_at
+        and after[id].invitations == job.invitations
+    }
+  }
+}
+
+pub fn Market.new(now: Hour) -> Market { Market { now } }
+
+pub fn Market.tick(edit self) { @now += calendar.step }
+
+pub fn Market.join(edit self, profile: Profile) {
+  @people.push(Freelancer { profile, joined_at: @now })
+}
+
+pub fn Market.post(edit self, brief: Brief) { @jobs.push(Job(brief)) }
+
+pub fn Market.open_jobs(self) -> List<JobId> {
+  var ids = List<JobId>()
+  for id, job in @jobs {
+    if job.is_open() { ids.push(id) }
+  }
+
+  ids
+}
+
+pub fn Market.may_invite(self, id: JobId, person: PersonId) -> Bool {
+  job = @jobs.get(id) else return false
+  freelancer = @people.get(person) else return false
+  job.is_open()
+    and freelancer.is_available()
+    and freelancer.profile.skills.covers(job.brief.skills)
+    and not job.has_invited(person)
+}
+
+// Returns false, and sends nothing, if the rules don't allow this invitation.
+pub fn Market.invite(edit self, id: JobId, pick: Pick, wave: Int) -> Bool {
+  claim result == (old self).may_invite(id, pick.person)
+  claim if result { @jobs[id].has(pick.person, :waiting) } else { identical(self, old self) }
+
+  if not @may_invite(id, pick.person) { return false }
+  @jobs[id].invite(pick, wave, @now)
+  @people[pick.person].record.note_invitation(@now)
+  true
+}
+
+// A reply only counts if its invitation is still waiting for one.
+pub fn Market.hear(edit self, id: JobId, person: PersonId, reply: Reply) {
+  if not @jobs[id].has(person, :waiting) { return }
+  @jobs[id].hear(person, reply, @now)
+  @people[person].record.note_reply(reply)
+}
+
+// Returns false unless this person has a proposal on the table. If the job takes their last free
+// slot, their invitations to other jobs close too.
+pub fn Market.award(edit self, id: JobId, person: PersonId) -> Bool {
+  claim result == (old @jobs)[id].has(person, :proposed)
+  claim if not result { identical(self, old self) }
+  claim if result {
+    (old @jobs)[id].winner is none and @jobs[id].winner == person
+  }
+
+  claim if result {
+    every at, it in (old @jobs)[id].invitations {
+      if it.is_open() { @jobs[id].invitations[at].closed_at == @now }
+    }
+  }
+
+  if not @jobs[id].has(person, :proposed) { return false }
+  @jobs[id].award(person, @now)
+  @people[person].jobs_in_hand += 1
+  @people[person].record.note_win()
+  if not @people[person].is_available() { withdraw_everywhere(edit @jobs, person, @now) }
+  true
+}
+
+pub fn Market.lose(edit self, id: JobId) {
+  if @jobs[id].is_open() { @jobs[id].lose(@now) }
+}
+
+// The work is handed in and reviewed, which frees a slot.
+pub fn Market.deliver(edit self, id: JobId, stars: Stars) {
+  person = @jobs[id].worker() else return
+  @jobs[id].deliver(stars)
+  @people[person].jobs_in_hand -= 1
+  @people[person].record.note_review(stars)
+}
+
+// Somebody who leaves still finishes the jobs that they have in hand.
+pub fn Market.leave(edit self, person: PersonId, reason: Reason) {
+  if not @people[person].is_here() { return }
+  @people[person].departure = Departure { at: @now, reason }
+  withdraw_everywhere(edit @jobs, person, @now)
+}
+
+fn withdraw_everywhere(edit jobs: List<Job>, person: PersonId, now: Hour) {
+  for id in 0..jobs.size {
+    if jobs[id].is_open() { jobs[id].withdraw(person, now) }
+  }
+}
+
+// How many open invitations each person holds, whether or not they've sent a proposal.
+pub fn Market.inboxes(self) -> List<Int> {
+  var counts = List.filled(@people.size, 0)
+  for job in @jobs {
+    if not job.is_open() { continue }
+    for it in job.invitations {
+      if it.is_open() { counts[it.person()] += 1 }
+    }
+  }
+
+  counts
+}

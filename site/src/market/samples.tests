@@ -1,0 +1,45 @@
+// Small markets for tests to start from.
+import ./freelancer { Profile }
+import ./invitation { PersonId, Pick, Reply }
+import ./job { Brief, JobId, Stars }
+import ./market { Market }
+import ./skill { Skills }
+
+pub const design = Skills { main: :design }
+pub const code = Skills { main: :code }
+pub const design_and_code = Skills { main: :design, second: :code }
+
+pub fn join(edit market: Market, skills: Skills = design, capacity: Size = 1) -> PersonId {
+  market.join(Profile { name: "Person {market.people.size}", skills, capacity })
+  market.people.size - 1
+}
+
+pub fn post(edit market: Market, skills: Skills = design, proposal_hours: Int = 2) -> JobId {
+  market.post(Brief {
+    title: "Logo",
+    client: "Acme",
+    skills,
+    proposal_hours,
+    posted_at: market.now,
+    deadline: market.now + 96,
+  })
+
+  market.jobs.size - 1
+}
+
+pub fn invite(edit market: Market, job: JobId, person: PersonId) -> Bool {
+  market.invite(job, Pick { person, seat: :ranked, chance: 50 }, 1)
+}
+
+pub fn ask(edit market: Market, job: JobId, person: PersonId, reply: Reply = :proposal) {
+  expect invite(edit market, job, person)
+  market.hear(job, person, reply)
+}
+
+// Takes a new job from its posting to its review.
+pub fn complete_job(edit market: Market, person: PersonId, stars: Stars) {
+  job = post(edit market)
+  ask(edit market, job, person)
+  expect market.award(job, person)
+  market.deliver(job, stars)
+}
