@@ -1,0 +1,105 @@
+import ../market/samples { ask, code, complete_job, join, post }
+
+// People 0 to 2 are known, with three reviews each of 3, 5 and 4 stars, and each has a chance of
+// 76%. People 3 and 4 are newcomers, at 40%. Person 5 has the wrong skill.
+fn sample_market() -> Market {
+  var market = Market(0)
+  for stars in [3, 5, 4] {
+    person = join(edit market)
+    for _ in 0..3 { complete_job(edit market, person, stars) }
+  }
+
+  for skills in [samples.design, samples.design, code] { _ = join(edit market, skills) }
+  market
+}
+
+fn invited(market: Market, id: JobId) -> List<Int> {
+  market.jobs[id].invitations.map(it => Int(it.person()))
+}
+
+fn first_wave(edit market: Market, policy: Policy) -> List<Int> {
+  id = post(edit market)
+  send_due_waves(edit market, policy)
+  invited(market, id)
+}
+
+test "a fixed wave takes the best rated, and stops when it runs out of people" {
+  var market = sample_market()
+  expect first_wave(edit market, Policy { wave_size: 2 }) == [1, 2]
+  expect first_wave(edit market, Policy { wave_size: 12 }) == [1, 2, 3, 4, 0]
+}
+
+test "a learned wave grows until it expects enough proposals" {
+  var market = sample_market()
+  expect first_wave(edit market, Policy { sizing: :learned, aim: 152 }) == [1, 2]
+  expect first_wave(edit market, Policy { sizing: :learned, aim: 153 }) == [1, 2, 3]
+}
+
+test "a learned wave grows, and the ranks change, once a favorite stops answering" {
+  var market = sample_market()
+  for _ in 0..12 {
+    job = post(edit market)
+    ask(edit market, job, 1, :silence)
+    market.lose(job)
+  }
+
+  expect first_wave(edit market, Policy { sizing: :learned, aim: 50 }) == [1, 2]
+  expect first_wave(edit market, Policy { wave_size: 2, reply_weight: 50 }) == [2, 0]
+}
+
+test "later waves wait their turn, reach new people, and stop at the limit" {
+  var market = sample_market()
+  policy = Policy { wave_size: 1, waves: 3, hours_between_waves: 12 }
+  id = post(edit market)
+  for _ in 0..10 {
+    send_due_waves(edit market, policy)
+    market.tick()
+  }
+
+  sent = market.jobs[id].invitations.map(it => (Int(it.person()), it.wave, it.sent_at))
+  expect sent == [(1, 1, 0), (2, 2, 12), (3, 3, 24)]
+}
+
+test "reserved seats go round the newcomers, even when each wave has one seat" {
+  var market = sample_market()
+  policy = Policy { wave_size: 1, newcomer_share: 50 }
+  var chosen = List<Int>()
+  for _ in 0..6 {
+    market.tick()
+    chosen.append(first_wave(edit market, policy))
+  }
+
+  expect chosen == [3, 1, 4, 1, 3, 1]
+}
+
+test "a reserved seat goes by rank when no newcomer is free" {
+  var market = sample_market()
+  for person in [3, 4] { market.leave(person, :overlooked) }
+  expect first_wave(edit market, Policy { wave_size: 3, newcomer_share: 50 }) == [1, 2, 0]
+}
+
+test "any hundred seats in a row hold exactly the reserved share" (
+  first: u16,
+  share: NewcomerShare,
+) {
+  var reserved = 0
+  for offset in 0..100 {
+    if is_reserved(first + offset, share) { reserved += 1 }
+  }
+
+  expect reserved == share
+}
+
+test "somebody whose inbox is at the limit is skipped" {
+  var market = sample_market()
+  policy = Policy { wave_size: 1, inbox_limit: 2 }
+  expect [0, 1, 2].map(_ => first_wave(edit market, policy)) == [[1], [1], [2]]
+}
+
+test "a job that nobody can take gets its first wave when somebody joins" {
+  var market = Market(0)
+  expect first_wave(edit market, Policy {}) == []
+  _ = join(edit market)
+  send_due_waves(edit market, Policy {})
+  expect invited(market, 0) == [0]
+}
