@@ -1,0 +1,74 @@
+import ../market/freelancer
+
+fn after_days(seed: Int, policy: Policy, days: Int) -> World {
+  var world = World(seed)
+  while world.market.now < days * calendar.day { world.advance(policy) }
+  world
+}
+
+fn jobs_lost(world: World) -> Int {
+  world.market.jobs.count(job => not job.is_open() and job.winner is none)
+}
+
+fn unpaid_proposals(world: World) -> Int { world.market.jobs.sum(job => job.count(:unpaid)) }
+
+fn departures(world: World, reason: freelancer.Reason) -> Int {
+  world.market.people.count(person => person.departure?.reason == reason)
+}
+
+test "every policy meets the same jobs and the same people" {
+  few = after_days(3, Policy { wave_size: 2 }, 30)
+  many = after_days(3, Policy { wave_size: 12, waves: 3 }, 30)
+  expect few.market.jobs.map(job => job.brief) == many.market.jobs.map(job => job.brief)
+  expect few.market.people.map(it => it.profile) == many.market.people.map(it => it.profile)
+  expect World(4).market.jobs[0].brief != few.market.jobs[0].brief
+}
+
+test "too few invitations lose clients, and too many waste proposals and drive people away" {
+  seed = each(1, 2, 3)
+  few = after_days(seed, Policy { wave_size: 2 }, 180)
+  many = after_days(seed, Policy { wave_size: 12 }, 180)
+  expect jobs_lost(few) > 3 * jobs_lost(many)
+  expect unpaid_proposals(many) > 2 * unpaid_proposals(few)
+  expect departures(many, :worn_out) > 3 * departures(few, :worn_out)
+}
+
+test "reserved seats keep newcomers from giving up" {
+  seed = each(1, 2, 3)
+  closed = after_days(seed, Policy {}, 180)
+  open = after_days(seed, Policy { newcomer_share: 30 }, 180)
+  expect departures(open, :overlooked) < departures(closed, :overlooked)
+}
+
+// How many jobs this person was working on at the end of that hour, by the jobs' own dates.
+fn workload(world: World, person: Size, hour: Int) -> Int {
+  var count = 0
+  for id, job in world.market.jobs {
+    if job.winner == person and job.closed_at is some(hired_at) {
+      if hired_at <= hour < hired_at + clients.duration(world.dice, id) { count += 1 }
+    }
+  }
+
+  count
+}
+
+// This reads the rules back from the history, without the market's own counts or helpers.
+test "a month under any policy keeps the rules" (seed: u16, policy: Policy) {
+  set_time_limit(120s)
+  world = after_days(seed, policy, 30)
+  for job in world.market.jobs.filter(job => job.brief.posted_at >= 0) {
+    expect job.count(:won) == (if job.winner is none { 0 } else { 1 })
+    expect (job.closed_at else world.market.now) <= job.brief.deadline
+    expect job.waves_sent() <= policy.waves
+    for it in job.invitations {
+      profile = world.market.people[it.person()].profile
+      offered = [profile.skills.main, profile.skills.second else profile.skills.main]
+      expect offered.has(job.brief.skills.main)
+      if job.brief.skills.second is some(second) { expect offered.has(second) }
+      expect workload(world, it.person(), it.sent_at) < profile.capacity
+      if job.closed_at is some(end) { expect it.closed_at is some(closed) and closed <= end }
+    }
+  }
+
+  if policy.inbox_limit is some(limit) { expect world.market.inboxes().all(held => held <= limit) }
+}
