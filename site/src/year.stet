@@ -1,0 +1,73 @@
+// The lead's year, beside the year that the same market would have had if she'd changed nothing.
+import json { Json }
+import ./console/policy { Policy, old_habit }
+import ./figures/tally { Period, Tally }
+import ./market/calendar { Hour }
+import ./market/invitation { PersonId }
+import ./simulation/world { World }
+
+pub type Seed = Int where 1 <= it <= 9999
+
+pub data Change { at: Hour, policy: Policy }
+pub Change is Json
+
+// All that it takes to play a year again, exactly as it went.
+pub data Diary { seed: Seed = 1, changes: List<Change> = [], now: Hour = 0 }
+pub Diary is Json
+
+pub type Year {
+  pub readonly seed: Seed,
+  pub readonly changes: List<Change> = [],
+  pub readonly world: World,
+  pub readonly untouched: World,
+  pub readonly early_winners: List<PersonId>,
+}
+
+pub fn Year.new(seed: Seed) -> Year {
+  start = World(seed)
+  Year { seed, early_winners: tally.top_winners(start.market), untouched: copy start, world: start }
+}
+
+pub fn Year.replay(diary: Diary) -> Year {
+  var year = Year(diary.seed)
+  for change in diary.changes {
+    if change.at > diary.now { break }
+    year.advance_to(change.at)
+    year.set_policy(change.policy)
+  }
+
+  year.advance_to(diary.now)
+  year
+}
+
+pub fn Year.diary(self) -> Diary { Diary { seed: @seed, changes: @changes, now: @now() } }
+
+pub fn Year.now(self) -> Hour { @world.market.now }
+
+pub fn Year.is_over(self) -> Bool { @now() >= calendar.year }
+
+// The months that have had any trade, including the one that's under way.
+pub fn Year.months_begun(self) -> Int { @now().ceil_div(calendar.month) }
+
+pub fn Year.policy(self) -> Policy { @changes.last()?.policy else old_habit }
+
+// Several changes with no time between them count as one, or as none if they cancel out.
+pub fn Year.set_policy(edit self, chosen: Policy) {
+  if @is_over() { return }
+  if @changes.last()?.at == @now() { _ = @changes.pop() }
+  if chosen != @policy() { @changes.push(Change { at: @now(), policy: chosen }) }
+}
+
+pub fn Year.advance_to(edit self, hour: Hour) {
+  current = @policy()
+  while @now() < hour and not @is_over() {
+    @world.advance(current)
+    @untouched.advance(old_habit)
+  }
+}
+
+pub fn Year.tally(self, period: Period) -> Tally { tally.of(@world.market, @early_winners, period) }
+
+pub fn Year.untouched_tally(self, period: Period) -> Tally {
+  tally.of(@untouched.market, @early_winners, period)
+}

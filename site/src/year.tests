@@ -1,0 +1,53 @@
+import ./figures/measure { goals_met }
+
+const careful = Policy {
+  sizing: :learned,
+  aim: 125,
+  waves: 4,
+  newcomer_share: 20,
+  inbox_limit: 1,
+  reply_weight: 20,
+}
+
+test "a year that's left alone matches the untouched one, and a change parts them" {
+  var year = Year(2)
+  year.advance_to(calendar.month)
+  expect year.world == year.untouched
+  year.set_policy(careful)
+  year.advance_to(2 * calendar.month)
+  expect year.tally(tally.month(0)) == year.untouched_tally(tally.month(0))
+  expect year.tally(tally.month(1)) != year.untouched_tally(tally.month(1))
+}
+
+test "changes at one moment merge, and vanish if they cancel out" {
+  var year = Year(1)
+  year.set_policy(Policy { wave_size: 3 })
+  year.set_policy(careful)
+  year.advance_to(24)
+  year.set_policy(old_habit)
+  year.set_policy(careful)
+  expect year.changes == [Change { at: 0, policy: careful }]
+}
+
+test "a diary plays back the very same year" (seed: Seed, turns: [(u8, Policy); 3]) {
+  set_time_limit(120s)
+  var year = Year(seed)
+  for (hours, chosen) in turns {
+    year.advance_to(year.now() + hours)
+    year.set_policy(chosen)
+  }
+
+  expect Year.replay(json.decode<Diary>(json.encode(year.diary()))) == year
+}
+
+test "the year stops at its end, and then takes no changes" {
+  var year = Year.replay(Diary { now: 10 * calendar.year })
+  year.set_policy(careful)
+  expect year.now() == calendar.year and year.months_begun() == 12 and year.changes == []
+}
+
+test "in the first market, all four goals can be met, and the old habit meets none" {
+  year = Year.replay(Diary { changes: [Change { at: 0, policy: careful }], now: calendar.year })
+  expect goals_met(year.tally(tally.whole_year)) == 4
+  expect goals_met(year.untouched_tally(tally.whole_year)) == 0
+}
