@@ -21,6 +21,8 @@ pub fn month_of(hour: Hour) -> Int { hour.floor_div(month) }
 
 pub fn month_name(index: Int) -> Text { month_names[index.floor_mod(months_a_year)] }
 
+pub fn short_month_name(index: Int) -> Text { month_name(index).first_bytes(3) }
+
 pub fn date(hour: Hour) -> Text {
   "{month_name(month_of(hour))} {hour.floor_mod(month) / day + 1}"
 }

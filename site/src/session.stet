@@ -1,0 +1,42 @@
+// The year that's on the screen, and the clock that moves it.
+import ./figures/tally
+import ./market/calendar
+import ./year { Year }
+
+pub table Speed | label: Str | pause: Duration | steps: Int {
+  slow          | "1×"       | 400ms           | 1
+  brisk         | "4×"       | 100ms           | 1
+  fast          | "16×"      | 100ms           | 4
+}
+
+pub var current = Year(1)
+pub var is_playing = false
+pub var speed = Speed.slow
+
+pub live now = @current.now()
+pub live is_over = @current.is_over()
+
+// Until the year has begun, the figures are those of the December before it.
+pub live period = if @now == 0 { tally.month(-1) } else { tally.whole_year }
+pub live totals = @current.tally(@period)
+pub live untouched_totals = @current.untouched_tally(@period)
+
+task play {
+  run while @is_playing
+
+  loop {
+    await sleep(@speed.pause)
+    advance_to(@now + @speed.steps * calendar.step)
+  }
+}
+
+fn advance_to(hour: Int) {
+  @current.advance_to(hour)
+  if @is_over { @is_playing = false }
+}
+
+pub fn toggle_play() { @is_playing = not @is_playing and not @is_over }
+
+pub fn set_speed(chosen: Speed) { @speed = chosen }
+
+pub fn finish_month() { advance_to((calendar.month_of(@now) + 1) * calendar.month) }

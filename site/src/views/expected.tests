@@ -1,0 +1,38 @@
+// What the page ought to show, worked out from a market's history without the page's own sums.
+import ../console/policy { Policy }
+import ../market/market { Market }
+import ../simulation/world { World }
+
+pub fn market_on(day: Int, chosen: Policy = Policy {}, seed: Int = 1) -> Market {
+  var world = World(seed)
+  while world.market.now < day * 24 { world.advance(chosen) }
+  world.market
+}
+
+pub fn early_winners(market: Market) -> List<Int> {
+  wins = List.filled_by(
+    market.people.size,
+    id => market.jobs.count(job => job.winner == id and (job.closed_at else 0) < 0),
+  )
+  List.filled_by(wins.size, id => Int(id)).sorted_by(id => -wins[id])[..10].list()
+}
+
+// The four figures, from the start of one day to the start of another.
+pub fn figures(market: Market, from: Int, to: Int) -> List<Text> {
+  closed = market.jobs.filter(job => job.closed_at is some(at) and from * 24 <= at < to * 24)
+  winners = closed.filter_map(job => job.winner)
+  early = early_winners(market)
+  unpaid =
+    closed.sum(job => job.invitations.count(it => it.status == :unpaid) * job.brief.proposal_hours)
+  left = market.people.count(it => it.departure is some(gone) and from * 24 <= gone.at < to * 24)
+  [
+    "{ratio(100 * winners.size, closed.size)}%",
+    "{ratio(unpaid, winners.size)} h",
+    "{ratio(100 * winners.count(id => early.has(id)), winners.size)}%",
+    "{left}",
+  ]
+}
+
+fn ratio(part: Int, whole: Int) -> Text {
+  ((10.0 * F64(part) / F64(whole)).round() / 10.0).to_fixed(1)
+}

@@ -1,0 +1,43 @@
+// The four figures for the year so far, each against its goal and against the old habit.
+import icons { Icon }
+import ../figures/measure { Measure }
+import ../session
+
+pub view Scoreboard() {
+  <section class="scoreboard" aria-labelledby="scoreboard-title">
+    <h2 id="scoreboard-title" class="eyebrow">
+      if session.now == 0 {
+        "Last December, before you took over"
+      } else if session.is_over {
+        "Your year"
+      } else {
+        "Your year so far"
+      }
+    </h2>
+    <div class="tiles">
+      for measure in Measure.all { <Tile measure={measure}/> }
+    </div>
+  </section>
+}
+
+view Tile(measure: Measure) {
+  live is_met = measure.is_met(session.totals)
+  live is_judged = session.now > 0 and measure.of(session.totals) is not none
+
+  <article class="tile panel">
+    <h3 tabindex="0" data-tip={measure.meaning}>{measure.label}</h3>
+    <p class="figures">
+      <strong class="value">{measure.show(measure.of(session.totals))}</strong>
+      if session.now > 0 {
+        <span class="habit">"old habit {measure.show(measure.of(session.untouched_totals))}"</span>
+      }
+    </p>
+    <p class="goal" class.met={@is_judged and @is_met} class.missed={@is_judged and not @is_met}>
+      <Icon
+        name={if not @is_judged { icons.flag } else if @is_met { icons.check } else { icons.x }}
+      />
+      if not @is_judged { "Goal" } else if @is_met { "Within goal" } else { "Off goal" }
+      ": {measure.goal_text()}"
+    </p>
+  </article>
+}
