@@ -21,7 +21,9 @@
 
 body { background: light-dark(#f6f3ed, #141312); }
 
-.console > main { display: grid; gap: 0.9rem; min-width: 0; padding: 1rem 1.25rem 2rem; }
+.console { display: grid; grid-template: auto 1fr / 20rem minmax(0, 1fr); min-height: 100dvh; }
+.console > header { grid-column: 1 / -1; }
+.console > main { display: grid; grid-template-columns: minmax(0, 1fr); align-content: start; gap: 0.9rem; padding: 1rem 1.25rem; }
 
 .panel { border: 1px solid var(--border); border-radius: 12px; background: var(--card); }
 
@@ -30,4 +32,9 @@ body { background: light-dark(#f6f3ed, #141312); }
   font: 600 0.72rem var(--font-sans);
   letter-spacing: 0.06em;
   text-transform: uppercase;
+}
+
+@media (max-width: 60rem) {
+  .console { grid-template: none / minmax(0, 1fr); }
+  .console > aside { order: 1; }
 }

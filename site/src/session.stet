@@ -1,4 +1,5 @@
 // The year that's on the screen, and the clock that moves it.
+import ./console/policy { Policy }
 import ./figures/tally
 import ./market/calendar
 import ./year { Year }
@@ -14,6 +15,7 @@ pub var is_playing = false
 pub var speed = Speed.slow
 
 pub live now = @current.now()
+pub live settings = @current.policy()
 pub live is_over = @current.is_over()
 
 // Until the year has begun, the figures are those of the December before it.
@@ -40,3 +42,5 @@ pub fn toggle_play() { @is_playing = not @is_playing and not @is_over }
 pub fn set_speed(chosen: Speed) { @speed = chosen }
 
 pub fn finish_month() { advance_to((calendar.month_of(@now) + 1) * calendar.month) }
+
+pub fn adopt(chosen: Policy) { @current.set_policy(chosen) }

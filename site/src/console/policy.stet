@@ -34,3 +34,10 @@ pub data Policy {
 pub Policy is Json
 
 pub const old_habit = Policy {}
+
+// A number of proposals that's kept in hundredths, such as "1.25" or "2".
+pub fn proposals_text(hundredths: Int) -> Text {
+  "{F64(hundredths) / 100.0}".strip_suffix(".0") else "{F64(hundredths) / 100.0}"
+}
+
+expect [50, 125, 200].map(aim => proposals_text(aim)) == ["0.5", "1.25", "2"]

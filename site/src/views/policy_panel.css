@@ -1,0 +1,20 @@
+aside { padding: 1rem 1.25rem; border-right: 1px solid var(--border); background: var(--card); }
+fieldset { display: grid; gap: 0.55rem; min-width: 0; margin: 0; padding: 0; border: 0; }
+legend { margin-bottom: 0.5rem; padding: 0; font: 600 1.15rem var(--font-heading); }
+h2 { margin-top: 0.5rem; padding-top: 0.75rem; border-top: 1px solid var(--border); }
+
+.presets { display: grid; grid-template-columns: 1fr 1fr; gap: 0.4rem; }
+.presets [aria-pressed="true"] { border-color: var(--primary); background: var(--selected); color: var(--primary-text); }
+.segmented { display: flex; width: 100%; }
+.segmented button { flex: 1; }
+
+.slider { gap: 0.1rem; }
+.slider input { width: 100%; margin: 0; }
+.slider small { font-size: 0.78rem; line-height: 1.3; }
+.name { display: flex; justify-content: space-between; }
+.name b { color: var(--primary-text); font-variant-numeric: tabular-nums; }
+.idle .name, .idle .name b { color: var(--muted-foreground); }
+
+@media (max-width: 60rem) {
+  aside { border-top: 1px solid var(--border); border-right: 0; }
+}

@@ -1,0 +1,51 @@
+import test_tabs { css, open_tab }
+import ./expected { figures, market_on }
+
+with test_tabs
+
+test "every control reaches the simulation, and the old habit runs on beside it" {
+  tab = open_tab("/")
+  tab.click("Console decides")
+  tab.type("Proposals to aim for", "125")
+  tab.type("Waves, at most", "3")
+  tab.type("Wait between waves", "18")
+  tab.type("Weight on replies", "30")
+  tab.type("Seats for newcomers", "15")
+  tab.type("Inbox limit", "2")
+  expect tab.texts(css(".slider b")) == ["1.25", "3", "18 h", "30%", "15%", "2"]
+
+  tab.click("Next month")
+  chosen = Policy {
+    sizing: :learned,
+    aim: 125,
+    waves: 3,
+    hours_between_waves: 18,
+    reply_weight: 30,
+    newcomer_share: 15,
+    inbox_limit: 2,
+  }
+
+  expect tab.texts(css(".tile .value")) == figures(market_on(30, chosen), 0, 30)
+  expect tab.texts(css(".tile .habit")) == figures(market_on(30), 0, 30).map(it => "old habit {it}")
+}
+
+test "two invitations a job lose clients but waste little, and the goals say so" {
+  tab = open_tab("/")
+  tab.type("People in a wave", "2")
+  tab.click("Next month")
+  expect tab.texts(css(".tile .value")) == figures(market_on(30, Policy { wave_size: 2 }), 0, 30)
+  expect tab.texts(css(".tile .goal"))[..2]
+    == ["Off goal: 90% or more", "Within goal: 3.5 h or less"]
+}
+
+test "a preset stays lit until a slider moves off it" {
+  tab = open_tab("/")
+  lit = css(".presets [aria-pressed=true]")
+  expect tab.texts(lit) == ["Old habit"] and tab.is_disabled("Wait between waves")
+  tab.click("Patient waves")
+  expect tab.texts(lit) == ["Patient waves"] and not tab.is_disabled("Wait between waves")
+  tab.type("Inbox limit", "6")
+  expect tab.texts(lit) == []
+  tab.type("Inbox limit", "7")
+  expect tab.texts(lit) == ["Patient waves"] and tab.texts(css(".slider b")).last() == "None"
+}
