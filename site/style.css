@@ -38,3 +38,20 @@ body { background: light-dark(#f6f3ed, #141312); }
   .console { grid-template: none / minmax(0, 1fr); }
   .console > aside { order: 1; }
 }
+
+/* These classes are named for an invitation's status or a person's standing, and set its color. */
+.waiting { --tone: var(--waiting); }
+.proposed { --tone: var(--proposed); }
+.won { --tone: var(--won); }
+.unpaid { --tone: var(--unpaid); }
+.declined, .lapsed, .unneeded, .known { --tone: var(--known); }
+.early { --tone: var(--early); }
+.newcomer { --tone: var(--newcomer); }
+
+/* The key to a picture. Each item has a dot or a line in its tone. */
+.key { display: flex; flex-wrap: wrap; gap: 0.15rem 0.9rem; margin: 0; padding: 0; font-size: 0.8rem; list-style: none; }
+.key li { display: flex; align-items: center; gap: 0.35rem; margin: 0; }
+.key li::before { width: 9px; height: 9px; border: 1.5px solid var(--tone); border-radius: 50%; background: var(--tone); content: ""; }
+.key .hollow::before { background: none; }
+.key .line::before { width: 16px; height: 0; border-width: 2px 0 0; border-radius: 0; background: none; }
+.key .dashed::before { border-style: dashed; }

@@ -1,4 +1,5 @@
 import widgets/tooltips
+import ./views/floor/floor { Floor }
 import ./views/policy_panel { PolicyPanel }
 import ./views/scoreboard { Scoreboard }
 import ./views/top_bar { TopBar }
@@ -7,7 +8,7 @@ view Page() {
   <div class="console">
     <TopBar/>
     <PolicyPanel/>
-    <main><Scoreboard/></main>
+    <main><Scoreboard/><Floor/></main>
     <tooltips.Tooltips/>
   </div>
 }

@@ -14,6 +14,8 @@ pub var current = Year(1)
 pub var is_playing = false
 pub var speed = Speed.slow
 
+pub live market = @current.world.market
+pub live early_winners = @current.early_winners
 pub live now = @current.now()
 pub live settings = @current.policy()
 pub live is_over = @current.is_over()
