@@ -25,6 +25,8 @@ body { background: light-dark(#f6f3ed, #141312); }
 .console > header { grid-column: 1 / -1; }
 .console > main { display: grid; grid-template-columns: minmax(0, 1fr); align-content: start; gap: 0.9rem; padding: 1rem 1.25rem; }
 
+h2, h3 { margin: 0; }
+
 .panel { border: 1px solid var(--border); border-radius: 12px; background: var(--card); }
 
 .eyebrow {
@@ -55,3 +57,9 @@ body { background: light-dark(#f6f3ed, #141312); }
 .key .hollow::before { background: none; }
 .key .line::before { width: 16px; height: 0; border-width: 2px 0 0; border-radius: 0; background: none; }
 .key .dashed::before { border-style: dashed; }
+
+/* One invitation. It's filled in if it brought a proposal, and square if its seat was reserved. */
+.invitation-chip { flex: none; width: 11px; height: 11px; border: 2px solid var(--tone); border-radius: 50%; }
+.invitation-chip:is(.proposed, .won, .unpaid) { background: var(--tone); }
+.invitation-chip:is(.declined, .lapsed, .unneeded) { border-width: 1px; opacity: 0.7; }
+.invitation-chip.reserved { border-radius: 2px; }

@@ -61,6 +61,10 @@ pub fn Job.count(self, status: Status) -> Int { @invitations.count(it => it.stat
 
 pub fn Job.waves_sent(self) -> Int { @invitations.last()?.wave else 0 }
 
+pub fn Job.wave(self, number: Int) -> List<Invitation> {
+  @invitations.filter(it => it.wave == number)
+}
+
 pub fn Job.invite(edit self, pick: Pick, wave: Int, now: Hour) {
   proved require @is_open() and not @has_invited(pick.person)
 

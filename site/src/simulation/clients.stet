@@ -29,7 +29,7 @@ pub fn brief(dice: Dice, id: JobId, now: Hour) -> Brief {
   main = Skill.all[dice.below(Skill.all.size, :brief, id, 0)]
   needs_two = dice.roll(:brief, id, 1) < 0.12
   Brief {
-    title: names.job(main, dice.below(30, :brief, id, 2)),
+    title: names.job(main, id),
     client: names.client(dice.below(99, :brief, id, 3)),
     skills: Skills { main, second: if needs_two { main.neighbor(1) } else { none } },
     proposal_hours: 1 + dice.below(3, :brief, id, 4),

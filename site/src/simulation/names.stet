@@ -25,11 +25,26 @@ const trades: List<Text> = [
 ]
 
 table tasks(skill: Skill) -> List<Text> {
-  :design   => ["Logo refresh", "Pitch deck", "Menu layout", "App mockups", "Packaging", "Icon set"]
-  :code     => ["Checkout fix", "Booking form", "Shop plugin", "API hookup", "Site speedup", "Login bug"]
-  :analysis => ["Sales dashboard", "Survey analysis", "Data cleanup", "Stock forecast", "Churn model"]
-  :writing  => ["Launch email", "Case study", "Help articles", "Grant proposal", "Home page copy"]
-  :video    => ["Product demo", "Event recap", "Explainer clip", "Podcast edit", "Recruiting reel"]
+  :design   => [
+    "Logo refresh", "Pitch deck", "Menu layout", "App mockups", "Packaging", "Icon set",
+    "Shop signs", "Book cover", "Brand guide",
+  ]
+  :code     => [
+    "Checkout fix", "Booking form", "Shop plugin", "API hookup", "Site speedup", "Login bug",
+    "Search page", "Backup script", "App update",
+  ]
+  :analysis => [
+    "Sales report", "Survey results", "Data cleanup", "Stock forecast", "Churn model",
+    "Price study", "Ad tracking", "Budget sheet", "Route map",
+  ]
+  :writing  => [
+    "Launch email", "Case study", "Help articles", "Grant bid", "Home page copy",
+    "Press release", "Newsletter", "Product blurbs", "Speech draft",
+  ]
+  :video    => [
+    "Product demo", "Event recap", "Explainer clip", "Podcast edit", "Hiring reel",
+    "Drone tour", "Subtitles", "Short ads", "Interview cut",
+  ]
 }
 
 pub fn person(number: Int) -> Text { "{nth(given_names, number)} {nth(family_names, number)}" }

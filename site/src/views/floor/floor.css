@@ -2,7 +2,7 @@
   display: grid;
   grid-template-columns: minmax(0, 1fr) 22rem;
   gap: 0.75rem;
-  height: max(34rem, 100dvh - 20.25rem);
+  height: max(34rem, 100dvh - 19rem);
 }
 
 .stage {
@@ -26,8 +26,14 @@ figcaption { margin: 0; text-align: center; }
 figcaption .key { justify-content: center; }
 figcaption p { margin: 0.2rem 0 0; color: var(--muted-foreground); font-size: 0.78rem; }
 
+.jobs { overflow-y: auto; outline: none; }
+.briefing { padding: 0.9rem; background: var(--selected); }
+.briefing h2 { font-size: 1.15rem; }
+.briefing p { margin: 0.4rem 0 0; font-size: 0.9rem; line-height: 1.4; }
+
 @media (max-width: 72rem) {
   .floor { grid-template-columns: minmax(0, 1fr); height: auto; }
+  .jobs { height: 28rem; }
   .stage { grid-template-rows: none; }
   .pressure { position: static; padding-block: 0.4rem; }
   .picture { margin-inline: -1rem; }

@@ -1,0 +1,61 @@
+// One job in full: whom each wave invited, what the console expected, and what came of it.
+import icons { Icon }
+import ../../console/policy
+import ../../figures/tally
+import ../../market/calendar
+import ../../market/invitation { Invitation }
+import ../../market/job { Job }
+import ../../session
+import ./job_list { Outcome }
+
+pub view JobStory(job: Job, on.close) {
+  <article class="story">
+    <button class="ghost small" autofocus on.click={on.close()}>
+      <Icon name={icons.arrow_left}/>
+      "All jobs"
+    </button>
+    <header>
+      <h2>{job.brief.title}</h2>
+      <Outcome job={job}/>
+    </header>
+    <p class="facts">
+      "{job.brief.client} needs {job.brief.skills.label()}. A proposal takes {job.brief.proposal_hours} h"
+      if job.count(:unpaid) > 0 { ", and {tally.unpaid_hours(job)} h went unpaid." } else { "." }
+      if job.review is some(stars) { " The work got {stars.with_noun("star", "stars")}." }
+    </p>
+    if job.invitations.is_empty() {
+      <p class="facts">
+        "Everyone who has the skills is fully booked, at the inbox limit or gone."
+      </p>
+    }
+    for number in 1..=job.waves_sent() { <Wave number={number} invited={job.wave(number)}/> }
+  </article>
+}
+
+view Wave(number: Int, invited: [Invitation]) {
+  first = invited.first() else return
+  expected = policy.proposals_text(invited.sum(it => it.pick.chance))
+
+  <h3>
+    "Wave {number}, {calendar.date(first.sent_at)}"
+    <small>"{invited.size} invited, proposals expected: {expected}"</small>
+  </h3>
+  <ul>
+    for it in invited key it.pick.person {
+      <li>
+        <span
+          class="invitation-chip {it.status.name}"
+          class.reserved={it.pick.seat == :reserved}
+        ></span>
+        <span class="who">
+          <b>{session.market.people[it.person()].profile.name}</b>
+          <small>
+            if it.pick.seat == :reserved { "Newcomer, " }
+            "{it.pick.chance}% likely to propose"
+          </small>
+        </span>
+        <span class="result">{it.status.label}</span>
+      </li>
+    }
+  </ul>
+}

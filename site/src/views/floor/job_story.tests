@@ -1,0 +1,53 @@
+import test_tabs { css, open_tab }
+import ../../console/preset { Preset }
+import ../expected { market_on }
+
+with test_tabs
+
+test "the list has the jobs that are open or just closed, with their outcomes and invitations" {
+  tab = open_tab("/")
+  expect tab.is_visible("You run this marketplace now")
+  tab.click("Next month")
+  expect not tab.is_visible("You run this marketplace now")
+
+  market = market_on(30)
+  shown = market.jobs.filter(job => (job.closed_at else 720) >= 696).reversed()
+  hired = shown.filter_map(job => job.winner).map(id => "Hired {market.people[id].profile.name}")
+  expect tab.texts(css(".job-row b")) == shown.map(job => job.brief.title)
+  expect tab.texts(css(".job-row .success")) == hired and hired.size > 0
+  expect tab.count(css(".job-row .invitation-chip")) == shown.sum(job => job.invitations.size)
+}
+
+test "a job's story follows it to the end, even once it has left the floor" {
+  tab = open_tab("/")
+  tab.click("Open door")
+  tab.click("Next month")
+  market = market_on(30, Preset.open_door.settings())
+  id = market.jobs.find_last_where(job => job.is_open() and job.waves_sent() > 1) else panic("none")
+  tab.click(css("#job-{id}"))
+
+  invited = market.jobs[id].invitations
+  first = invited.filter(it => it.wave == 1)
+  expected = F64(first.sum(it => it.pick.chance)) / 100.0
+  expect tab.texts(css(".who b")) == invited.map(it => market.people[it.pick.person].profile.name)
+  expect tab.texts(css(".story h3 small"))[0]
+    == "{first.size} invited, proposals expected: {expected}"
+  expect tab.count(css(".story .reserved")) == invited.count(it => it.pick.seat == :reserved)
+  expect tab.count(css(".thread:not(.dimmed)"))
+    == invited.count(it => it.status is :waiting | :proposed | :unpaid)
+
+  tab.click("Next month")
+  ended = market_on(60, Preset.open_door.settings()).jobs[id]
+  expect tab.texts(css(".result")) == ended.invitations.map(it => "{it.status.label}")
+  expect tab.count(css(".thread.dimmed")) == 0
+  tab.click("All jobs")
+  expect tab.is_visible("Latest jobs")
+}
+
+test "leaving a job's story puts the focus back on its row" {
+  tab = open_tab("/")
+  row = css("#job-{market_on(0).jobs.size - 1}")
+  tab.click(row)
+  tab.click("All jobs")
+  expect tab.is_focused(row)
+}
