@@ -23,7 +23,7 @@ body { background: light-dark(#f6f3ed, #141312); }
 
 .console { display: grid; grid-template: auto 1fr / 20rem minmax(0, 1fr); min-height: 100dvh; }
 .console > header { grid-column: 1 / -1; }
-.console > main { display: grid; grid-template-columns: minmax(0, 1fr); align-content: start; gap: 0.9rem; padding: 1rem 1.25rem; }
+.console > main { display: grid; grid-template-columns: minmax(0, 1fr); align-content: start; gap: 0.6rem; padding: 1rem 1.25rem; }
 
 h2, h3 { margin: 0; }
 
@@ -34,6 +34,15 @@ h2, h3 { margin: 0; }
   font: 600 0.72rem var(--font-sans);
   letter-spacing: 0.06em;
   text-transform: uppercase;
+}
+
+.tab-panel { display: grid; grid-template-columns: minmax(0, 1fr); gap: 0.75rem; margin: 0; padding: 0; }
+.tab-intro { display: flex; flex-wrap: wrap; align-items: center; justify-content: space-between; gap: 0.4rem 1.5rem; }
+.tab-intro > p { flex: 1 1 22rem; margin: 0; color: var(--muted-foreground); }
+.charts { display: grid; grid-template-columns: 1fr 1fr; gap: 0.75rem; }
+
+@media (max-width: 72rem) {
+  .charts { grid-template-columns: minmax(0, 1fr); }
 }
 
 @media (max-width: 60rem) {
@@ -47,6 +56,8 @@ h2, h3 { margin: 0; }
 .won { --tone: var(--won); }
 .unpaid { --tone: var(--unpaid); }
 .declined, .lapsed, .unneeded, .known { --tone: var(--known); }
+.yours { --tone: var(--chart-1); }
+.habit { --tone: var(--known); }
 .early { --tone: var(--early); }
 .newcomer { --tone: var(--newcomer); }
 
@@ -57,6 +68,8 @@ h2, h3 { margin: 0; }
 .key .hollow::before { background: none; }
 .key .line::before { width: 16px; height: 0; border-width: 2px 0 0; border-radius: 0; background: none; }
 .key .dashed::before { border-style: dashed; }
+.key .dotted::before { border-style: dotted; }
+.key .shaded::before { width: 12px; height: 12px; border: 0; border-radius: 2px; background: color-mix(in oklab, var(--primary) 20%, transparent); }
 
 /* One invitation. It's filled in if it brought a proposal, and square if its seat was reserved. */
 .invitation-chip { flex: none; width: 11px; height: 11px; border: 2px solid var(--tone); border-radius: 50%; }

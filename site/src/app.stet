@@ -1,14 +1,40 @@
+import widgets/tabs
 import widgets/tooltips
 import ./views/floor/floor { Floor }
+import ./views/months_tab { MonthsTab }
 import ./views/policy_panel { PolicyPanel }
 import ./views/scoreboard { Scoreboard }
 import ./views/top_bar { TopBar }
+
+table Tab | label: Str {
+  floor   | "The floor"
+  months  | "Month by month"
+}
+
+var open = Tab.floor
 
 view Page() {
   <div class="console">
     <TopBar/>
     <PolicyPanel/>
-    <main><Scoreboard/><Floor/></main>
+    <main>
+      <Scoreboard/>
+      <tabs.Tabs
+        id="views"
+        aria-label="Views"
+        items={Tab.all}
+        selected={@open}
+        on.select={@open = value}
+      >
+        view label(tab) { {tab.label} }
+      </tabs.Tabs>
+      <tabs.Panel id="views" class="tab-panel">
+        match @open {
+          :floor => <Floor/>
+          :months => <MonthsTab/>
+        }
+      </tabs.Panel>
+    </main>
     <tooltips.Tooltips/>
   </div>
 }

@@ -1,5 +1,6 @@
 // The settings that the operations lead controls.
 import json { Json }
+import ../market/calendar
 import ../market/invitation { Percent }
 
 pub const largest_wave = 12
@@ -41,3 +42,28 @@ pub fn proposals_text(hundredths: Int) -> Text {
 }
 
 expect [50, 125, 200].map(aim => proposals_text(aim)) == ["0.5", "1.25", "2"]
+
+// The policy in a sentence or two.
+pub fn Policy.describe(self) -> Text {
+  size = match @sizing {
+    :fixed => @wave_size.with_noun("person", "people")
+    :learned => "enough people for {proposals_text(@aim)} {if @aim == 100 { "proposal" } else { "proposals" }}"
+  }
+
+  var parts: List<Text> = [
+    if @waves == 1 {
+      "One wave of {size}"
+    } else {
+      "Up to {@waves} waves of {size}, {calendar.span(@hours_between_waves)} apart"
+    },
+    if @reply_weight == 0 { "Ranked by reviews" } else { "Ranked {@reply_weight}% by replies" },
+  ]
+  if @newcomer_share > 0 { parts.push("{@newcomer_share}% of seats for newcomers") }
+  if @inbox_limit is some(limit) { parts.push("Inbox limit of {limit}") }
+  "{parts.join(". ")}."
+}
+
+expect old_habit.describe() == "One wave of 7 people. Ranked by reviews."
+
+expect Policy { sizing: :learned, aim: 100, inbox_limit: 2 }.describe()
+  == "One wave of enough people for 1 proposal. Ranked by reviews. Inbox limit of 2."

@@ -3,7 +3,7 @@ pub table Season | label: Str        | jobs: F64 | signups: F64 | attention: F64
   steady         | "Steady trade"    | 1.0       | 1.0          | 1.0            | "About five jobs arrive each day."
   spring         | "Spring sign-ups" | 1.0       | 3.0          | 1.0            | "Three times as many newcomers are joining."
   holidays       | "Summer holidays" | 1.0       | 1.0          | 0.5            | "Freelancers check their inboxes half as often."
-  rush           | "Autumn rush"     | 1.5       | 1.0          | 1.0            | "Clients are posting half as many jobs again."
+  rush           | "Autumn rush"     | 1.5       | 1.0          | 1.0            | "Clients are posting 50% more jobs."
 }
 
 pub table season_of(month: Int) -> Season {

@@ -1,0 +1,25 @@
+.chart { margin: 0; padding: 0.75rem 1rem; }
+figcaption { display: flex; flex-wrap: wrap; align-items: baseline; gap: 0 0.5rem; margin: 0; }
+h3 { color: var(--foreground); font-size: 0.95rem; }
+
+.plot { position: relative; display: flex; height: clamp(8rem, 50dvh - 18.5rem, 14rem); margin: 1rem 0 1.4rem 2.6rem; }
+.plot span { position: absolute; color: var(--muted-foreground); font-size: 0.72rem; white-space: nowrap; }
+
+.tick, .goal-line { position: absolute; inset-inline: 0; border-top: 1px solid var(--border); }
+.tick span { right: calc(100% + 0.4rem); translate: 0 -50%; }
+.goal-line { border-top: 2px dotted var(--waiting); }
+
+svg { position: absolute; inset: 0; width: 100%; height: 100%; overflow: visible; }
+polyline { fill: none; stroke: var(--tone); stroke-width: 2.5; stroke-linejoin: round; vector-effect: non-scaling-stroke; }
+polyline.habit { stroke-width: 1.5; stroke-dasharray: 5 4; }
+
+.column { position: relative; flex: 1; }
+.column.marked { background: color-mix(in oklab, var(--primary) 10%, transparent); }
+.column:hover { background: color-mix(in oklab, var(--foreground) 7%, transparent); }
+.column span { top: calc(100% + 0.3rem); left: 50%; translate: -50% 0; }
+i { position: absolute; left: 50%; width: 7px; height: 7px; border-radius: 50%; background: var(--tone); translate: -50% 50%; }
+i.habit { width: 4px; height: 4px; }
+
+@media (max-width: 30rem) {
+  .plot .column span { font-size: 0.62rem; }
+}

@@ -1,0 +1,77 @@
+// One measure along a row of columns, such as months. The lines stretch to any width, so the
+// words and dots are HTML on top of them.
+import ../../figures/measure { Measure }
+import ./scale { Scale }
+
+// `habit` is the value to compare with. A marked column is shaded.
+pub data Column {
+  label: Text,
+  title: Text,
+  value: Int? = none,
+  habit: Int? = none,
+  is_marked: Bool = false,
+}
+
+pub view LineChart(measure: Measure, columns: [Column], note: Str) {
+  live axis = axis_for(measure, columns)
+
+  <figure class="chart panel" id="chart-{measure.name}">
+    <figcaption><h3>{measure.label}</h3><small>{note}</small></figcaption>
+    <div class="plot">
+      for tick in @axis.ticks() {
+        <div class="tick" style.bottom="{@axis.percent(tick)}%">
+          <span>{measure.brief(tick)}</span>
+        </div>
+      }
+      <div class="goal-line" style.bottom="{@axis.percent(measure.goal)}%"></div>
+      <svg viewBox="0 0 {columns.size} 100" preserveAspectRatio="none" aria-hidden="true">
+        <polyline class="habit" points={points(columns.map(it => it.habit), @axis)}/>
+        <polyline class="yours" points={points(columns.map(it => it.value), @axis)}/>
+      </svg>
+      for at, column in columns key at {
+        words = describe(measure, column)
+        <div
+          class="column"
+          class.marked={column.is_marked}
+          role="img"
+          aria-label={words}
+          data-tip={words}
+        >
+          if column.habit is some(habit) {
+            <i class="habit" style.bottom="{@axis.percent(habit)}%"></i>
+          }
+          if column.value is some(value) {
+            <i class="yours" style.bottom="{@axis.percent(value)}%"></i>
+          }
+          <span>{column.label}</span>
+        </div>
+      }
+    </div>
+  </figure>
+}
+
+// The share of jobs filled stays high, so its axis needn't reach down to zero.
+fn axis_for(measure: Measure, columns: [Column]) -> Scale {
+  values = columns.filter_map(it => it.value) + columns.filter_map(it => it.habit)
+  smallest = if measure == :filled { min(values.min() else 800, 800) } else { 0 }
+  largest = if measure == :filled { 1000 } else { max(values.max() else 0, measure.goal) }
+  Scale.holding(smallest, largest, least_step: 10)
+}
+
+fn points(values: [Int?], axis: Scale) -> Text {
+  var pairs = List<Text>()
+  for at, value in values {
+    if value is some(known) {
+      pairs.push("{at}.5,{(100.0 - axis.percent(known)).to_fixed(1)}")
+    }
+  }
+
+  pairs.join(" ")
+}
+
+fn describe(measure: Measure, column: Column) -> Text {
+  own = "{column.title}: {measure.show(column.value)}"
+  if column.habit is none { own } else { "{own}, old habit {measure.show(column.habit)}" }
+}
+
+expect points([some(50), none, some(200)], Scale { step: 50, top: 200 }) == "0.5,75.0 2.5,0.0"
