@@ -41,6 +41,16 @@ h2, h3 { margin: 0; }
 .tab-intro > p { flex: 1 1 22rem; margin: 0; color: var(--muted-foreground); }
 .charts { display: grid; grid-template-columns: 1fr 1fr; gap: 0.75rem; }
 
+/* The frame that every chart shares. */
+.chart { margin: 0; padding: 0.75rem 1rem; }
+.chart figcaption { display: flex; flex-wrap: wrap; align-items: baseline; gap: 0 0.5rem; min-height: 1.5rem; margin: 0; }
+.chart h3 { color: var(--foreground); font-size: 0.95rem; }
+.plot { position: relative; display: flex; height: clamp(8rem, 50dvh - 18.5rem, 14rem); margin: 0.9rem 0.5rem 1.4rem 2.6rem; }
+.plot span { position: absolute; color: var(--muted-foreground); font-size: 0.72rem; white-space: nowrap; }
+.tick { position: absolute; inset-inline: 0; border-top: 1px solid var(--border); }
+.tick span { right: calc(100% + 0.4rem); translate: 0 -50%; }
+.finding { margin: 1.7rem 0 0; font-size: 0.9rem; }
+
 @media (max-width: 72rem) {
   .charts { grid-template-columns: minmax(0, 1fr); }
 }

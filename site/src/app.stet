@@ -2,6 +2,7 @@ import widgets/tabs
 import widgets/tooltips
 import ./views/floor/floor { Floor }
 import ./views/months_tab { MonthsTab }
+import ./views/people/people_tab { PeopleTab }
 import ./views/policy_panel { PolicyPanel }
 import ./views/scoreboard { Scoreboard }
 import ./views/top_bar { TopBar }
@@ -9,6 +10,7 @@ import ./views/top_bar { TopBar }
 table Tab | label: Str {
   floor   | "The floor"
   months  | "Month by month"
+  people  | "Freelancers"
 }
 
 var open = Tab.floor
@@ -32,6 +34,7 @@ view Page() {
         match @open {
           :floor => <Floor/>
           :months => <MonthsTab/>
+          :people => <PeopleTab/>
         }
       </tabs.Panel>
     </main>

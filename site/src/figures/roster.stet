@@ -1,4 +1,5 @@
 // Where each freelancer stands today, from what the console has observed.
+import fields { Fields }
 import ../console/ranking
 import ../market/calendar
 import ../market/freelancer { Freelancer }
@@ -11,6 +12,8 @@ pub table Standing | label: Str {
   known            | "Established"
   newcomer         | "Newcomer"
 }
+
+pub Standing is Fields
 
 pub fn standing(id: PersonId, person: Freelancer, early_winners: [PersonId]) -> Standing {
   if early_winners.has(id) { return :early }

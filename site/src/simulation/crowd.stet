@@ -76,3 +76,9 @@ pub fn Crowd.reason_to_leave(self, id: PersonId, person: Freelancer, now: Hour) 
 }
 
 fn usual_stars(nature: Nature) -> F64 { 2.6 + 2.4 * nature.talent }
+
+// The stars that somebody's work deserves, in hundredths. This is for showing to the lead, and
+// package.stet lets only that one view call it.
+pub fn Crowd.reveal_talent(self, person: PersonId) -> Int {
+  (100.0 * usual_stars(@natures[person])).round().to_int_clamped(100, 500)
+}

@@ -18,3 +18,8 @@ h2 { margin-top: 0.5rem; padding-top: 0.75rem; border-top: 1px solid var(--borde
 @media (max-width: 60rem) {
   aside { border-top: 1px solid var(--border); border-right: 0; }
 }
+
+/* The controls stay in view beside a long tab, if the window is tall enough for all of them. */
+@media (min-width: 75rem) and (min-height: 53rem) {
+  fieldset { position: sticky; top: 5.5rem; }
+}

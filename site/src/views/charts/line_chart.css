@@ -1,13 +1,4 @@
-.chart { margin: 0; padding: 0.75rem 1rem; }
-figcaption { display: flex; flex-wrap: wrap; align-items: baseline; gap: 0 0.5rem; margin: 0; }
-h3 { color: var(--foreground); font-size: 0.95rem; }
-
-.plot { position: relative; display: flex; height: clamp(8rem, 50dvh - 18.5rem, 14rem); margin: 1rem 0 1.4rem 2.6rem; }
-.plot span { position: absolute; color: var(--muted-foreground); font-size: 0.72rem; white-space: nowrap; }
-
-.tick, .goal-line { position: absolute; inset-inline: 0; border-top: 1px solid var(--border); }
-.tick span { right: calc(100% + 0.4rem); translate: 0 -50%; }
-.goal-line { border-top: 2px dotted var(--waiting); }
+.goal-line { position: absolute; inset-inline: 0; border-top: 2px dotted var(--waiting); }
 
 svg { position: absolute; inset: 0; width: 100%; height: 100%; overflow: visible; }
 polyline { fill: none; stroke: var(--tone); stroke-width: 2.5; stroke-linejoin: round; vector-effect: non-scaling-stroke; }

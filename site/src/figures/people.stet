@@ -1,0 +1,85 @@
+// A line about each freelancer, and how evenly the work is spread among them.
+import fields { Fields }
+import ../console/ranking
+import ../market/invitation { PersonId }
+import ../market/market { Market }
+import ./roster { Standing }
+import ./tally { Period }
+
+// `rating` is in hundredths of a star. `hires` and `unpaid_hours` are those of the period.
+pub data Person {
+  key id: PersonId,
+  name: Text,
+  skills: Text,
+  standing: Standing,
+  status: Text,
+  is_here: Bool,
+  inbox: Int,
+  chance: Int,
+  rating: Int,
+  reviews: Int,
+  hires: Int,
+  unpaid_hours: Int,
+}
+
+pub Person is Fields
+
+// The most hired come first.
+pub fn of(market: Market, early_winners: [PersonId], period: Period) -> List<Person> {
+  (inboxes, hires, unpaid) =
+    (market.inboxes(), roster.hires(market, period), unpaid_hours(market, period))
+  var lines = List<Person>()
+  for id, it in market.people {
+    lines.push(Person {
+      id,
+      name: it.profile.name,
+      skills: it.profile.skills.label(),
+      standing: roster.standing(id, it, early_winners),
+      status: if it.departure is some(gone) {
+        gone.reason.label
+      } else {
+        "{it.jobs_in_hand} of {it.profile.capacity} slots"
+      },
+      is_here: it.is_here(),
+      inbox: inboxes[id],
+      chance: ranking.reply_chance(it.record),
+      rating: ranking.rating(it.record),
+      reviews: it.record.reviews,
+      hires: hires[id],
+      unpaid_hours: unpaid[id],
+    })
+  }
+
+  lines.sorted_by(line => -line.hires)
+}
+
+fn unpaid_hours(market: Market, period: Period) -> List<Int> {
+  var hours = List.filled(market.people.size, 0)
+  for job in market.jobs {
+    if not period.has(job.closed_at) { continue }
+    for it in job.invitations {
+      if it.status == :unpaid { hours[it.person()] += job.brief.proposal_hours }
+    }
+  }
+
+  hours
+}
+
+// The fewest people who between them won at least half of the jobs, given the most hired first.
+pub fn winners_of_half(hires: [Int]) -> Int {
+  total = hires.sum()
+  var count = 0, won = 0
+  while 2 * won < total {
+    won += hires[count]
+    count += 1
+  }
+
+  count
+}
+
+pub fn stars_text(hundredths: Int) -> Text { "{hundredths / 100}.{(hundredths % 100).zero_pad(2)}" }
+
+expect [winners_of_half([5, 3, 2]), winners_of_half([4, 3, 2]), winners_of_half([0, 0])]
+  == [1, 2, 0]
+
+expect stars_text(405) == "4.05"

@@ -1,0 +1,56 @@
+// Who gets the work, who deserves it, and what the console knows about each person.
+import ../../figures/people { Person }
+import ../../figures/roster { Standing }
+import ../../session
+import ../charts/scale
+import ./people_table { PeopleTable }
+import ./talent_chart { TalentChart }
+
+pub view PeopleTab() {
+  live everyone = people.of(session.market, session.early_winners, session.period)
+
+  <div class="tab-intro">
+    <p>
+      "Hires and unpaid hours are "
+      if session.now == 0 { "last December's." } else { "this year's." }
+      " Ratings and reply chances are what the console has learned so far."
+    </p>
+    <ul class="key">
+      for standing in Standing.all { <li class={standing.name}>{standing.label}</li> }
+    </ul>
+  </div>
+  <div class="charts">
+    <Spread everyone={@everyone}/>
+    <TalentChart everyone={@everyone}/>
+  </div>
+  <PeopleTable everyone={@everyone}/>
+}
+
+view Spread(everyone: [Person]) {
+  live axis = scale.Scale.holding(0, everyone.first()?.hires else 0)
+  live half = people.winners_of_half(everyone.map(it => it.hires))
+
+  <figure class="chart panel" id="spread">
+    <figcaption><h3>"Who gets the work"</h3><small>"hires for each freelancer"</small></figcaption>
+    <div class="plot">
+      for tick in @axis.ticks() {
+        <div class="tick" style.bottom="{@axis.percent(tick)}%"><span>"{tick}"</span></div>
+      }
+      for person in everyone {
+        <div
+          class="bar {person.standing.name}"
+          style.height="{@axis.percent(person.hires)}%"
+          data-tip="{person.name}: {person.hires}"
+        ></div>
+      }
+    </div>
+    <p class="finding">
+      if @half == 0 {
+        "Nobody has been hired yet."
+      } else {
+        "Half of the hires went to {@half.with_noun("person", "people")}. "
+        "{everyone.count(it => it.hires == 0)} of the {everyone.size} got none."
+      }
+    </p>
+  </figure>
+}

@@ -1,0 +1,83 @@
+import test_tabs { css, open_tab }
+import ../../simulation/world { World }
+import ../expected { market_on }
+import ../../console/policy
+
+with test_tabs
+
+// Each person's hires in the first 60 days.
+fn hires_by_march() -> List<Int> {
+  market = market_on(60)
+  List.filled_by(
+    market.people.size,
+    id => market.jobs.count(job => job.winner == id and (job.closed_at else 0) >= 0),
+  )
+}
+
+test "the bars and the sentence under them show how the work is spread" {
+  tab = open_tab("/")
+  for _ in 0..2 { tab.click("Next month") }
+  tab.click("Freelancers")
+
+  hires = hires_by_march().sorted().reversed()
+  var half = 0
+  while hires[..half].sum() < hires[half..].sum() { half += 1 }
+  expect tab.texts(css("#spread .finding")) == [
+    "Half of the hires went to {half} people. {hires.count(it => it == 0)} of the {hires.size} got none.",
+  ]
+  expect tab.count(css(".bar")) == hires.size and tab.count(css(".bar.early")) == 10
+  expect tab.attribute(css(".bar:nth-child(1 of .bar)"), "data-tip")?.ends_with(": {hires[0]}")
+    == true
+}
+
+test "a freelancer's row holds what was observed of them" {
+  tab = open_tab("/")
+  for _ in 0..2 { tab.click("Next month") }
+  tab.click("Freelancers")
+
+  (market, hires) = (market_on(60), hires_by_march())
+  id = hires.find(hires.max() else 0) else panic("nobody was hired")
+  (profile, record) = (market.people[id].profile, market.people[id].record)
+  unpaid = market.jobs.filter(job => (job.closed_at else -1) >= 0 and job.has(id, :unpaid))
+  inbox = market.jobs.count(job => job.has(id, :waiting) or job.has(id, :proposed))
+  in_hand = market.jobs.count(job => job.winner == id and job.review is none)
+  proposals = record.recent_replies.count(it => it == :proposal)
+  rating = (100 * record.stars + 700) / (record.reviews + 2)
+  expect tab.texts(css("tbody tr:first-child > *")) == [
+    profile.name,
+    profile.skills.label(),
+    "Early winner",
+    "{in_hand} of {profile.capacity} slots",
+    "{inbox}",
+    "{(100 * proposals + 80) / 14}%",
+    (F64(rating) / 100.0).to_fixed(2),
+    "{record.reviews}",
+    "{hires[id]}",
+    "{unpaid.sum(job => job.brief.proposal_hours)} h",
+  ]
+}
+
+test "talent shows only when it's revealed, and looking changes nothing" {
+  tab = open_tab("/")
+  tab.click("Freelancers")
+  world = World(1)
+  id = world.market.people.find_where(it => it.record.reviews == 0) else panic("no newcomer")
+  (name, point) =
+    (world.market.people[id].profile.name, css(".point:nth-child({id + 1} of .point)"))
+  expect tab.attribute(point, "data-tip") == "{name}: 3.50 stars, 0 hires"
+
+  tab.click("Reveal hidden talent")
+  stars = (F64(world.crowd.reveal_talent(id)) / 100.0).to_fixed(2)
+  expect tab.attribute(point, "data-tip") == "{name}: {stars} stars, 0 hires" and stars != "3.50"
+
+  for _ in 0..2 { tab.click("Next month") }
+  var later = copy world
+  while later.market.now < 60 * 24 { later.advance(policy.old_habit) }
+  hires = hires_by_march()
+  gifted = List.filled_by(hires.size, it => it).filter(it => later.crowd.reveal_talent(it) >= 420)
+  left = gifted.count(it => later.market.people[it].departure is not none)
+  expect tab.texts(css("#talent .finding")) == [
+    "{gifted.size} people deserve 4.20 stars or more. "
+      + "Of those, {gifted.count(it => hires[it] == 0)} got no work and {left} left.",
+  ]
+}

@@ -1,0 +1,54 @@
+// Hires against quality, as the console sees it or as it really is. No other view shows talent.
+import ../../figures/people { Person, stars_text }
+import ../../session
+import ../charts/scale { Scale }
+
+const stars_axis = Scale { bottom: 250, top: 500, step: 50 }
+
+// People at least this good, in hundredths of a star, count as talented.
+const talented = 420
+
+fn talent(person: Person) -> Int { session.current.world.crowd.reveal_talent(person.id) }
+
+pub view TalentChart(everyone: [Person]) {
+  var is_revealed = false
+  live axis = Scale.holding(0, everyone.first()?.hires else 0)
+  live gifted = everyone.filter(it => talent(it) >= talented)
+
+  <figure class="chart panel" id="talent">
+    <figcaption>
+      <h3>
+        if @is_revealed { "Hires by true talent" } else { "Hires by the console's rating" }
+      </h3>
+      <label>
+        <input type="checkbox" role="switch" checked={edit @is_revealed}/>"Reveal hidden talent"
+      </label>
+    </figcaption>
+    <div class="plot">
+      for tick in @axis.ticks() {
+        <div class="tick" style.bottom="{@axis.percent(tick)}%"><span>"{tick}"</span></div>
+      }
+      for tick in stars_axis.ticks() {
+        <span class="stars" style.left="{stars_axis.percent(tick)}%">"{F64(tick) / 100.0} ★"</span>
+      }
+      for person in everyone.sorted_by(it => it.id) {
+        stars = if @is_revealed { talent(person) } else { person.rating }
+        <i
+          class="point {person.standing.name}"
+          class.gone={not person.is_here}
+          style.left="{stars_axis.percent(max(stars, stars_axis.bottom))}%"
+          style.bottom="{@axis.percent(person.hires)}%"
+          data-tip="{person.name}: {stars_text(stars)} stars, {person.hires.with_noun("hire", "hires")}"
+        ></i>
+      }
+    </div>
+    <p class="finding">
+      if @is_revealed {
+        "{@gifted.size} people deserve {stars_text(talented)} stars or more. "
+        "Of those, {@gifted.count(it => it.hires == 0)} got no work and {@gifted.count(it => not it.is_here)} left."
+      } else {
+        "Anyone with no reviews is guessed at 3.5 stars. Hollow dots have left."
+      }
+    </p>
+  </figure>
+}
