@@ -4,13 +4,15 @@ import ./views/floor/floor { Floor }
 import ./views/months_tab { MonthsTab }
 import ./views/people/people_tab { PeopleTab }
 import ./views/policy_panel { PolicyPanel }
+import ./views/rehearsal_tab { RehearsalTab }
 import ./views/scoreboard { Scoreboard }
 import ./views/top_bar { TopBar }
 
-table Tab | label: Str {
-  floor   | "The floor"
-  months  | "Month by month"
-  people  | "Freelancers"
+table Tab   | label: Str {
+  floor     | "The floor"
+  months    | "Month by month"
+  people    | "Freelancers"
+  rehearsal | "How many is enough?"
 }
 
 var open = Tab.floor
@@ -35,6 +37,7 @@ view Page() {
           :floor => <Floor/>
           :months => <MonthsTab/>
           :people => <PeopleTab/>
+          :rehearsal => <RehearsalTab/>
         }
       </tabs.Panel>
     </main>

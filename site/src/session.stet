@@ -14,6 +14,7 @@ pub var current = Year(1)
 pub var is_playing = false
 pub var speed = Speed.slow
 
+pub live seed = @current.seed
 pub live market = @current.world.market
 pub live early_winners = @current.early_winners
 pub live now = @current.now()

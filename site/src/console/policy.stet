@@ -8,7 +8,7 @@ pub const largest_wave = 12
 pub type WaveSize = Int where 1 <= it <= largest_wave
 
 // The proposals that a wave should bring in, in hundredths.
-pub type Aim = Int where 50 <= it <= 600
+pub type Aim = Int where 25 <= it <= 300
 pub type WaveCount = Int where 1 <= it <= 4
 pub type Gap = Int where 6 <= it <= 48
 pub type NewcomerShare = Int where 0 <= it <= 50

@@ -63,8 +63,8 @@ view HowMany() {
       shown={policy.proposals_text(@now.aim)}
       hint="A wave grows until past replies promise this many, up to {policy.largest_wave} people."
       setting={@now.aim}
-      least={50}
-      most={600}
+      least={25}
+      most={300}
       step={25}
       on.set={adopt(Policy { ..@now, aim: value })}
     />
