@@ -1,5 +1,6 @@
 import widgets/tabs
 import widgets/tooltips
+import ./session
 import ./views/floor/floor { Floor }
 import ./views/months_tab { MonthsTab }
 import ./views/people/people_tab { PeopleTab }
@@ -34,7 +35,7 @@ view Page() {
       </tabs.Tabs>
       <tabs.Panel id="views" class="tab-panel">
         match @open {
-          :floor => <Floor/>
+          :floor => <Floor key={session.attempt}/>
           :months => <MonthsTab/>
           :people => <PeopleTab/>
           :rehearsal => <RehearsalTab/>

@@ -2,7 +2,7 @@
 import ./console/policy { Policy }
 import ./figures/tally
 import ./market/calendar
-import ./year { Year }
+import ./year { Seed, Year }
 
 pub table Speed | label: Str | pause: Duration | steps: Int {
   slow          | "1×"       | 400ms           | 1
@@ -13,6 +13,9 @@ pub table Speed | label: Str | pause: Duration | steps: Int {
 pub var current = Year(1)
 pub var is_playing = false
 pub var speed = Speed.slow
+
+// Counts the fresh starts, so that a view can forget what it held of the year before.
+pub var attempt = 0
 
 pub live seed = @current.seed
 pub live market = @current.world.market
@@ -42,8 +45,18 @@ fn advance_to(hour: Int) {
 
 pub fn toggle_play() { @is_playing = not @is_playing and not @is_over }
 
+pub fn pause() { @is_playing = false }
+
 pub fn set_speed(chosen: Speed) { @speed = chosen }
 
 pub fn finish_month() { advance_to((calendar.month_of(@now) + 1) * calendar.month) }
 
 pub fn adopt(chosen: Policy) { @current.set_policy(chosen) }
+
+// The policy carries over, so that it can be refined from one year to the next.
+pub fn start_over(market_number: Seed) {
+  var fresh = Year(market_number)
+  fresh.set_policy(@settings)
+  (@current, @is_playing) = (fresh, false)
+  @attempt += 1
+}

@@ -2,7 +2,9 @@
 import icons { Icon }
 import ../market/calendar
 import ../session { Speed }
-import ../simulation/season { Season, season_of }
+import ../simulation/season { season_of }
+import ./start_over { StartOver }
+import ./year_report { YearReport }
 
 pub view TopBar() {
   <header class="top-bar">
@@ -43,15 +45,7 @@ view Timeline() {
 
 view Controls() {
   <div class="controls">
-    <button class="primary play" disabled={session.is_over} on.click={session.toggle_play()}>
-      if session.is_playing {
-        <Icon name={icons.pause}/>
-        "Pause"
-      } else {
-        <Icon name={icons.play}/>
-        if session.now == 0 { "Start the year" } else { "Play" }
-      }
-    </button>
+    if session.is_over { <YearReport/> } else { <PlayButton/> }
     <div class="segmented" role="group" aria-label="Speed">
       for speed in Speed.all {
         <button aria-pressed={speed == session.speed} on.click={session.set_speed(speed)}>
@@ -63,5 +57,18 @@ view Controls() {
       <Icon name={icons.skip_forward}/>
       "Next month"
     </button>
+    <StartOver/>
   </div>
+}
+
+view PlayButton() {
+  <button class="primary play" on.click={session.toggle_play()}>
+    if session.is_playing {
+      <Icon name={icons.pause}/>
+      "Pause"
+    } else {
+      <Icon name={icons.play}/>
+      if session.now == 0 { "Start the year" } else { "Play" }
+    }
+  </button>
 }

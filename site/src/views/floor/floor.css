@@ -2,7 +2,7 @@
   display: grid;
   grid-template-columns: minmax(0, 1fr) 22rem;
   gap: 0.75rem;
-  height: max(34rem, 100dvh - 19rem);
+  height: max(34rem, 100dvh - 17.25rem);
 }
 
 .stage {
