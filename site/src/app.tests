@@ -28,3 +28,55 @@ test "Next month goes to the first of the month, and the season follows" {
   tab.click("Next month")
   expect tab.has_text(css(".season"), "Spring sign-ups")
 }
+
+test "a reload brings back the same day, policy and figures, with the clock stopped" {
+  tab = open_tab("/")
+  tab.click("Open door")
+  tab.click("Next month")
+  tab.click("Play")
+  wait(3s)
+  tab.type("Inbox limit", "1")
+  wait(3s)
+  before = (tab.texts(css(".date")), tab.texts(css(".scoreboard")), tab.texts(css(".job-row")))
+  tab.reload()
+  wait(5s)
+  expect (tab.texts(css(".date")), tab.texts(css(".scoreboard")), tab.texts(css(".job-row")))
+    == before
+  expect tab.value("Inbox limit") == "1" and tab.is_visible("Play")
+}
+
+test "a fresh start is saved too, and a second tab doesn't disturb the first" {
+  first = open_tab("/")
+  first.click("Next month")
+  second = open_tab("/")
+  expect second.texts(css(".date")) == ["February 1"]
+  second.click("Start over")
+  second.click("Go back")
+  expect first.texts(css(".date")) == ["February 1"]
+  first.reload()
+  expect first.texts(css(".date")) == ["January 1"]
+}
+
+test "a save that's damaged gives a new year" {
+  tab = open_tab("/")
+  tab.store(
+    :local,
+    "offers.diary",
+    each(
+      "nonsense",
+      `{"seed":0,"now":720}`,
+      `{"seed":1,"now":-720}`,
+      `{"seed":1,"now":720,"changes":[{"at":0,"policy":{"wave_size":99}}]}`,
+    ),
+  )
+  tab.reload()
+  expect tab.texts(css(".date")) == ["January 1"]
+}
+
+test "the year goes on when nothing can be saved" {
+  tab = open_tab("/")
+  tab.set_storage_full(true)
+  tab.click("Start the year")
+  wait(3300ms)
+  expect tab.texts(css(".date")) == ["January 3"]
+}

@@ -1,8 +1,9 @@
 // The year that's on the screen, and the clock that moves it.
+import storage
 import ./console/policy { Policy }
 import ./figures/tally
 import ./market/calendar
-import ./year { Seed, Year }
+import ./year { Diary, Seed, Year }
 
 pub table Speed | label: Str | pause: Duration | steps: Int {
   slow          | "1×"       | 400ms           | 1
@@ -10,7 +11,11 @@ pub table Speed | label: Str | pause: Duration | steps: Int {
   fast          | "16×"      | 100ms           | 4
 }
 
-pub var current = Year(1)
+// Only the diary is saved, and the year is played again from it. Each tab keeps its own year, and
+// a reload brings back the one that moved last.
+live saved = storage.slot("offers.diary", Diary {})
+
+pub var current = Year.replay(@saved.value)
 pub var is_playing = false
 pub var speed = Speed.slow
 
@@ -41,7 +46,10 @@ task play {
 fn advance_to(hour: Int) {
   @current.advance_to(hour)
   if @is_over { @is_playing = false }
+  save()
 }
+
+fn save() { @saved.set(@current.diary()) }
 
 pub fn toggle_play() { @is_playing = not @is_playing and not @is_over }
 
@@ -51,7 +59,10 @@ pub fn set_speed(chosen: Speed) { @speed = chosen }
 
 pub fn finish_month() { advance_to((calendar.month_of(@now) + 1) * calendar.month) }
 
-pub fn adopt(chosen: Policy) { @current.set_policy(chosen) }
+pub fn adopt(chosen: Policy) {
+  @current.set_policy(chosen)
+  save()
+}
 
 // The policy carries over, so that it can be refined from one year to the next.
 pub fn start_over(market_number: Seed) {
@@ -59,4 +70,5 @@ pub fn start_over(market_number: Seed) {
   fresh.set_policy(@settings)
   (@current, @is_playing) = (fresh, false)
   @attempt += 1
+  save()
 }
