@@ -1,7 +1,9 @@
+import widgets/shortcuts { Command }
 import widgets/tabs
 import widgets/tooltips
 import ./session
 import ./views/floor/floor { Floor }
+import ./views/help { Help }
 import ./views/months_tab { MonthsTab }
 import ./views/people/people_tab { PeopleTab }
 import ./views/policy_panel { PolicyPanel }
@@ -16,11 +18,34 @@ table Tab   | label: Str {
   rehearsal | "How many is enough?"
 }
 
+type Action = play | next_month | help
+
+const commands: List<Command<Action>> = [
+  Command { id: :play, label: "Play or pause", keys: "p" },
+  Command { id: :next_month, label: "Go to next month", keys: "n" },
+  Command { id: :help, label: "Show how it works", keys: "?" },
+]
+
 var open = Tab.floor
+var shows_help = false
+var listener = shortcuts.Listener()
+
+fn run(chosen: Action) {
+  match chosen {
+    :play => session.toggle_play()
+    :next_month => session.finish_month()
+    :help => show_help()
+  }
+}
+
+fn show_help() {
+  session.pause()
+  @shows_help = true
+}
 
 view Page() {
-  <div class="console">
-    <TopBar/>
+  <div class="console" on.keydown={if @listener.press(event, commands) is some(id) { run(id) }}>
+    <TopBar on.help={show_help()}/>
     <PolicyPanel/>
     <main>
       <Scoreboard/>
@@ -42,6 +67,9 @@ view Page() {
         }
       </tabs.Panel>
     </main>
+    if @shows_help {
+      <Help on.close={@shows_help = false}><shortcuts.Sheet commands={commands}/></Help>
+    }
     <tooltips.Tooltips/>
   </div>
 }

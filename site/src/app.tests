@@ -80,3 +80,22 @@ test "the year goes on when nothing can be saved" {
   wait(3300ms)
   expect tab.texts(css(".date")) == ["January 3"]
 }
+
+test "the keys move the clock, even from a slider, but not from behind the help" {
+  tab = open_tab("/")
+  tab.press_in("Inbox limit", "n")
+  expect tab.texts(css(".date")) == ["February 1"]
+  tab.press("p")
+  expect tab.is_visible("Pause")
+  tab.press("?")
+  expect tab.is_visible("What it never does")
+  tab.press("n")
+  wait(10s)
+  tab.click("Close")
+  expect tab.texts(css(".date")) == ["February 1"] and tab.is_visible("Play")
+}
+
+test "clicking and typing at random breaks nothing" {
+  set_time_limit(180s)
+  open_tab("/").run_random_steps(80)
+}

@@ -6,14 +6,14 @@ import ../simulation/season { season_of }
 import ./start_over { StartOver }
 import ./year_report { YearReport }
 
-pub view TopBar() {
+pub view TopBar(on.help) {
   <header class="top-bar">
     <hgroup>
       <h1>"Offers Waiting for an Answer"</h1>
       <p>"How many people should each job invite?"</p>
     </hgroup>
     <Timeline/>
-    <Controls/>
+    <Controls on.help={on.help()}/>
   </header>
 }
 
@@ -43,7 +43,7 @@ view Timeline() {
   </div>
 }
 
-view Controls() {
+view Controls(on.help) {
   <div class="controls">
     if session.is_over { <YearReport/> } else { <PlayButton/> }
     <div class="segmented" role="group" aria-label="Speed">
@@ -58,6 +58,14 @@ view Controls() {
       "Next month"
     </button>
     <StartOver/>
+    <button
+      class="ghost icon"
+      aria-label="How it works"
+      data-tip="How it works"
+      on.click={on.help()}
+    >
+      <Icon name={icons.circle_question_mark}/>
+    </button>
   </div>
 }
 

@@ -1,0 +1,36 @@
+// How the console and the simulation work, for whoever wants to check them.
+import widgets/dialog
+import ../console/ranking
+import ../market/record
+
+pub view Help(children: view(), on.close) {
+  <dialog.Dialog class="help" aria-label="How it works" on.close={on.close()}>
+    <header>
+      <h2>"How it works"</h2>
+      <button class="small" on.click={on.close()}>"Close"</button>
+    </header>
+    <h3>"What the console does"</h3>
+    <p>
+      "It ranks the people who could take a job by their reviews and by their last "
+      "{record.replies_kept} replies, and invites from the top. If you let it decide, it adds up "
+      "each person's chance of proposing and stops at your aim, so a job whose best people are slow "
+      "to answer gets a larger wave. A newcomer's seat goes to whoever has fewer than "
+      "{ranking.reviews_to_be_known} reviews and has waited longest for an invitation."
+    </p>
+    <h3>"What it never does"</h3>
+    <ul>
+      <li>"Invite somebody who lacks a required skill, or who is fully booked."</li>
+      <li>"Award a job twice, or leave its other invitations open."</li>
+      <li>"Look at anybody's hidden talent."</li>
+    </ul>
+    <h3>"What the simulated people do"</h3>
+    <p>
+      "Freelancers answer more slowly as their inboxes fill, and an invitation lapses after two "
+      "days. They leave after a long run of unpaid proposals, or after months with no invitation. "
+      "Clients read proposals once a day, favor good reviews, and get less choosy as their deadline "
+      "nears. All of this is made up, and isn't fitted to any real marketplace."
+    </p>
+    <h3>"Keys"</h3>
+    children()
+  </dialog.Dialog>
+}
