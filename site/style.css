@@ -57,7 +57,7 @@ h2, h3 { margin: 0; }
 
 @media (max-width: 60rem) {
   .console { grid-template: none / minmax(0, 1fr); }
-  .console > aside { order: 1; }
+  .console > main { padding: 0.75rem 0.75rem 5rem; }
 }
 
 /* These classes are named for an invitation's status or a person's standing, and set its color. */

@@ -12,8 +12,8 @@ import ./views/scoreboard { Scoreboard }
 import ./views/top_bar { TopBar }
 
 table Tab   | label: Str {
-  floor     | "The floor"
-  months    | "Month by month"
+  floor     | "Floor"
+  months    | "Months"
   people    | "Freelancers"
   rehearsal | "How many is enough?"
 }

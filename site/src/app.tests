@@ -51,7 +51,7 @@ test "a fresh start is saved too, and a second tab doesn't disturb the first" {
   second = open_tab("/")
   expect second.texts(css(".date")) == ["February 1"]
   second.click("Start over")
-  second.click("Go back")
+  second.click("Restart the year")
   expect first.texts(css(".date")) == ["February 1"]
   first.reload()
   expect first.texts(css(".date")) == ["January 1"]
@@ -98,4 +98,21 @@ test "the keys move the clock, even from a slider, but not from behind the help"
 test "clicking and typing at random breaks nothing" {
   set_time_limit(180s)
   open_tab("/").run_random_steps(80)
+}
+
+test "on a phone, every tab fits and the policy opens in a sheet" {
+  set_time_limit(180s)
+  tab = open_tab("/")
+  tab.resize(390, 800)
+  tab.click("Policy")
+  tab.click("Invite everyone")
+  tab.click("Done")
+  tab.click("Next month")
+  expect tab.texts(css(".tile .goal"))[1] == "Off goal: 3.5 h or less"
+  for name in ["Freelancers", "How many is enough?", "Floor", "Months"] {
+    tab.click(name)
+    expect not tab.overflows_horizontally(css("html"))
+  }
+
+  expect tab.has_text(css(".changes"), "Up to 2 waves of 12 people")
 }

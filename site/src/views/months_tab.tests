@@ -5,7 +5,7 @@ with test_tabs
 
 test "each chart has each month's own figure beside the old habit's" {
   tab = open_tab("/")
-  tab.click("Month by month")
+  tab.click("Months")
   expect tab.count(css(".column i")) == 0 and tab.has_text(css(".changes"), "None yet")
   tab.type("People in a wave", "3")
   for _ in 0..2 { tab.click("Next month") }
@@ -30,7 +30,7 @@ test "each chart has each month's own figure beside the old habit's" {
 
 test "the log and the shading say when the policy changed" {
   tab = open_tab("/")
-  tab.click("Month by month")
+  tab.click("Months")
   tab.click("Invite everyone")
   for _ in 0..2 { tab.click("Next month") }
   tab.click("Patient waves")

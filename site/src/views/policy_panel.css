@@ -15,11 +15,15 @@ h2 { margin-top: 0.5rem; padding-top: 0.75rem; border-top: 1px solid var(--borde
 .name b { color: var(--primary-text); font-variant-numeric: tabular-nums; }
 .idle .name, .idle .name b { color: var(--muted-foreground); }
 
+.opener { display: none; position: fixed; right: 1rem; bottom: 1rem; z-index: 5; height: 3rem; padding-inline: 1.25rem; border-radius: 2rem; box-shadow: 0 4px 16px #0005; }
+.done { position: absolute; top: 1rem; right: 1.25rem; }
+
 @media (max-width: 60rem) {
-  aside { border-top: 1px solid var(--border); border-right: 0; }
+  aside { display: none; }
+  .opener { display: inline-flex; }
 }
 
 /* The controls stay in view beside a long tab, if the window is tall enough for all of them. */
 @media (min-width: 75rem) and (min-height: 53rem) {
-  fieldset { position: sticky; top: 5.5rem; }
+  aside fieldset { position: sticky; top: 5.5rem; }
 }

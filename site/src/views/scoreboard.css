@@ -13,3 +13,10 @@ h3 { width: fit-content; font: 500 0.85rem var(--font-sans); cursor: help; }
 @media (max-width: 72rem) {
   .tiles { grid-template-columns: 1fr 1fr; }
 }
+
+@media (max-width: 40rem) {
+  .tiles { gap: 0.5rem; }
+  .tile { padding-inline: 0.6rem; }
+  .figures { flex-direction: column; }
+  .goal { font-size: 0.75rem; }
+}

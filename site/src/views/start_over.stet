@@ -37,7 +37,7 @@ view Question(on.close) {
       </label>
       <footer>
         <button type="button" on.click={on.close()}>"Cancel"</button>
-        <button class="primary" disabled={@number is none}>"Go back"</button>
+        <button class="primary" disabled={@number is none}>"Restart the year"</button>
       </footer>
     </form>
   </dialog.Dialog>

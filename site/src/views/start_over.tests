@@ -9,7 +9,7 @@ test "starting over in another market closes the story of a job from the old one
   tab.click(css("li:first-child > .job-row"))
   tab.click("Start over")
   tab.type("Market number", "42")
-  tab.click("Go back")
+  tab.click("Restart the year")
   expect tab.is_visible("Latest jobs") and tab.texts(css(".date")) == ["January 1"]
   expect tab.texts(css(".tile .value")) == figures(market_on(0, seed: 42), -30, 0)
 }
@@ -21,7 +21,7 @@ test "the question stops the clock, refuses a bad number, and can be canceled" {
   tab.click("Start over")
   for typed in ["", "0", "10000", "ten"] {
     tab.type("Market number", typed)
-    expect tab.is_disabled("Go back")
+    expect tab.is_disabled("Restart the year")
   }
 
   wait(10s)

@@ -32,6 +32,7 @@ li { flex: 1; min-width: 0; margin: 0; color: var(--muted-foreground); font-size
 }
 
 @media (max-width: 40rem) {
+  .top-bar { padding-inline: 0.75rem; }
   .timeline p { display: block; white-space: normal; }
   .season { display: block; }
   .play { flex: 1; }

@@ -14,3 +14,12 @@ li { display: grid; grid-template-columns: auto 1fr auto; gap: 0.75rem; margin: 
 .score b { font-size: 1.3rem; line-height: 1.2; font-variant-numeric: tabular-nums; }
 
 footer { display: flex; flex-wrap: wrap; justify-content: end; gap: 0.5rem; }
+
+/* On a phone the sentences need the whole width, so they run on under the score. */
+@media (max-width: 40rem) {
+  li { gap: 0.15rem 0.6rem; }
+  li > div:not(.score) { display: contents; }
+  h3 small { display: block; }
+  .score { grid-area: 1 / 3; }
+  .detail, .advice { grid-column: 1 / -1; }
+}

@@ -34,3 +34,8 @@ text { fill: var(--muted-foreground); text-anchor: middle; pointer-events: none;
 }
 
 @keyframes appear { from { r: 0; } }
+
+@media (max-width: 40rem) {
+  .skill { font-size: 17px; }
+  .caption { font-size: 16px; }
+}
