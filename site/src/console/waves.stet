@@ -37,6 +37,12 @@ fn plan_wave(market: Market, id: JobId, policy: Policy) -> List<Pick> {
 // The best come first. Of two who tie, the one who has waited longer does.
 fn candidates(market: Market, id: JobId, policy: Policy) -> List<Candidate> {
   claim every it in result { market.may_invite(id, it.person) }
+
+  // With no inbox limit, nobody who could take the job is left off the list.
+  claim if policy.inbox_limit is none {
+    result.size == range_list(0, market.people.size).count(person => market.may_invite(id, person))
+  }
+
   claim every at in 1..result.size { result[at - 1].score >= result[at].score }
   claim every it in result {
     it.score == ranking.score(market.people[it.person].record, policy.reply_weight)
@@ -67,8 +73,18 @@ fn fill_seats(ranked: [Candidate], policy: Policy, seats_taken: Int) -> List<Pic
   claim is_enough(result, policy) or result.size == ranked.size
   claim result.is_empty() or not is_enough(result[..result.size - 1], policy)
 
+  // A reserved seat never goes to anyone but a newcomer.
+  claim every pick in result {
+    any it in ranked {
+      it.person == pick.person and (pick.seat == :ranked or it.is_newcomer)
+    }
+  }
+
   var queue: List<Candidate> = copy ranked, picks = List<Pick>()
   while not queue.is_empty() and not is_enough(picks, policy) {
+    invariant every it in queue { ranked.has(it) }
+    invariant every pick in picks { is_seated_fairly(pick, ranked) }
+
     is_kept = is_reserved(seats_taken + picks.size, policy.newcomer_share)
     newcomer = if is_kept { next_newcomer(queue) } else { none }
     chosen = queue.remove(newcomer else 0)
@@ -77,6 +93,12 @@ fn fill_seats(ranked: [Candidate], policy: Policy, seats_taken: Int) -> List<Pic
   }
 
   picks
+}
+
+spec fn is_seated_fairly(pick: Pick, ranked: [Candidate]) -> Bool {
+  any it in ranked {
+    it.person == pick.person and (pick.seat == :ranked or it.is_newcomer)
+  }
 }
 
 fn is_enough(picks: [Pick], policy: Policy) -> Bool {

@@ -76,6 +76,12 @@ pub fn Market.invite(edit self, id: JobId, pick: Pick, wave: Int) -> Bool {
   claim result == (old self).may_invite(id, pick.person)
   claim if result { @jobs[id].has(pick.person, :waiting) } else { identical(self, old self) }
 
+  // Nobody is asked to take on more than they can do, going by the jobs themselves.
+  claim if result {
+    @jobs.count(job => job.winner == pick.person and job.review is none)
+      < @people[pick.person].profile.capacity
+  }
+
   if not @may_invite(id, pick.person) { return false }
   @jobs[id].invite(pick, wave, @now)
   @people[pick.person].record.note_invitation(@now)

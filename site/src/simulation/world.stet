@@ -38,11 +38,12 @@ pub fn World.advance(edit self, policy: Policy) {
 // The console is handed the market's books, and never the crowd.
 fn World.send_invitations(edit self, policy: Policy) { waves.send_due_waves(edit @market, policy) }
 
-// Swap everybody's hidden nature for any other, and the console sends just the same invitations.
-pub fn talent_is_never_consulted(world: World, other: Crowd, policy: Policy) -> ProofOnly<Bool> {
+// Swap everybody's hidden nature for any other, along with the dice that made it, and the console
+// sends just the same invitations.
+pub fn talent_is_never_consulted(world: World, other: World, policy: Policy) -> ProofOnly<Bool> {
   claim result
 
-  var real = copy world, swapped = World { ..world, crowd: other }
+  var real = copy world, swapped = World { ..other, market: world.market }
   real.send_invitations(policy)
   swapped.send_invitations(policy)
   proof_only(identical(real.market, swapped.market))
