@@ -1,4 +1,5 @@
 import test_tabs { css, open_tab }
+import ../market/market { Market }
 import ./expected { figures, market_on }
 
 with test_tabs
@@ -19,13 +20,19 @@ test "each chart has each month's own figure beside the old habit's" {
 
   // The axis runs from 60% at a height of 100 to 100% at 0.
   expect tab.texts(css("#chart-filled .tick")) == ["60%", "70%", "80%", "90%", "100%"]
+  expect tab.attribute(css("#chart-filled .goal-line"), "style") == "bottom: 75%;"
+  expect tab.attribute(css("#chart-filled polyline.yours"), "points") == line_of(yours)
+  expect tab.attribute(css("#chart-filled polyline.habit"), "points") == line_of(habit)
+}
+
+// The line for the jobs filled in January and February, on that axis.
+fn line_of(market: Market) -> Text {
   heights = [0, 30].map(day => {
-    percent = figures(yours, day, day + 30)[0].replace("%", "").to_float() else panic("no figure")
+    percent = figures(market, day, day + 30)[0].replace("%", "").to_float() else panic("no figure")
     (2.5 * (100.0 - percent)).to_fixed(1)
   })
 
-  expect tab.attribute(css("#chart-filled polyline.yours"), "points")
-    == "0.5,{heights[0]} 1.5,{heights[1]}"
+  "0.5,{heights[0]} 1.5,{heights[1]}"
 }
 
 test "the log and the shading say when the policy changed" {

@@ -34,3 +34,18 @@ test "each dot is what that size would really give, even if the policy changes m
   expect tab.value("People in a wave") == "2" and tab.texts(css("#chart-filled .marked")) == ["2"]
   expect tab.count(css(".column i")) == 4 * 12
 }
+
+test "another market is rehearsed afresh" {
+  set_time_limit(180s)
+  tab = open_tab("/")
+  tab.click("How many is enough?")
+  wait(315ms)
+  expect tab.count(css(".column i")) == 4
+  tab.click("Start over")
+  tab.type("Market number", "2")
+  tab.click("Restart the year")
+  wait(315ms)
+  year = figures(market_on(360, Policy { wave_size: 1 }, seed: 2), 0, 360)
+  expect tab.attribute(css("#chart-filled .column:nth-child(1 of .column)"), "aria-label")
+    == "At 1: {year[0]}"
+}

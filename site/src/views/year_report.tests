@@ -39,3 +39,13 @@ test "the year ends by itself with a report, and can be tried again with the sam
   wait(5s)
   expect tab.texts(css(".date")) == ["January 1"] and tab.value("People in a wave") == "12"
 }
+
+test "the report leads on to the next market, and the last market to the first" {
+  set_time_limit(120s)
+  (seed, next) = each((1, 2), (9999, 1))
+  tab = open_tab("/")
+  tab.store(:local, "offers.diary", "\{\"seed\":{seed},\"now\":8640}")
+  tab.reload()
+  tab.click("Next market")
+  expect tab.texts(css(".tile .value")) == figures(market_on(0, seed: next), -30, 0)
+}

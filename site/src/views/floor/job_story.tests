@@ -16,6 +16,9 @@ test "the list has the jobs that are open or just closed, with their outcomes an
   expect tab.texts(css(".job-row b")) == shown.map(job => job.brief.title)
   expect tab.texts(css(".job-row .success")) == hired and hired.size > 0
   expect tab.count(css(".job-row .invitation-chip")) == shown.sum(job => job.invitations.size)
+  hours_left = shown.filter(job => job.is_open()).map(job => job.brief.deadline - 720)
+  expect tab.texts(css(".job-row .muted"))
+    == hours_left.map(hours => if hours == 0 { "Last call" } else { "{calendar.span(hours)} left" })
 }
 
 test "a job's story follows it to the end, even once it has left the floor" {
@@ -32,6 +35,8 @@ test "a job's story follows it to the end, even once it has left the floor" {
   expect tab.texts(css(".who b")) == invited.map(it => market.people[it.pick.person].profile.name)
   expect tab.texts(css(".story h3 small"))[0]
     == "{first.size} invited, proposals expected: {expected}"
+  expect tab.texts(css(".who small")).map(it => it.replace("Newcomer, ", ""))
+    == invited.map(it => "{it.pick.chance}% likely to propose")
   expect tab.count(css(".story .reserved")) == invited.count(it => it.pick.seat == :reserved)
   expect tab.count(css(".thread:not(.dimmed)"))
     == invited.count(it => it.status is :waiting | :proposed | :unpaid)
@@ -50,4 +55,17 @@ test "leaving a job's story puts the focus back on its row" {
   tab.click(row)
   tab.click("All jobs")
   expect tab.is_focused(row)
+}
+
+test "a closed job's story adds up the hours that went unpaid" {
+  tab = open_tab("/")
+  jobs = market_on(0).jobs
+  id = jobs.find_last_where(job => job.count(:unpaid) > 1 and job.brief.proposal_hours > 1)
+    else panic("no job wasted any effort")
+  tab.click(css("#job-{id}"))
+  hours = jobs[id].brief.proposal_hours
+  expect tab.has_text(
+    css(".facts"),
+    "takes {hours} h, and {hours * jobs[id].count(:unpaid)} h went unpaid.",
+  )
 }

@@ -25,6 +25,9 @@ test "the bars and the sentence under them show how the work is spread" {
   expect tab.texts(css("#spread .finding")) == [
     "Half of the hires went to {half} people. {hires.count(it => it == 0)} of the {hires.size} got none.",
   ]
+  top = tab.texts(css("#spread .tick")).last()?.to_int() else panic("no axis")
+  expect tab.attribute(css(".bar:nth-child(2 of .bar)"), "style")
+    == "height: {100.0 * F64(hires[1]) / F64(top)}%;"
   expect tab.count(css(".bar")) == hires.size and tab.count(css(".bar.early")) == 10
   expect tab.attribute(css(".bar:nth-child(1 of .bar)"), "data-tip")?.ends_with(": {hires[0]}")
     == true
@@ -69,6 +72,9 @@ test "talent shows only when it's revealed, and looking changes nothing" {
   tab.click("Reveal hidden talent")
   stars = (F64(world.crowd.reveal_talent(id)) / 100.0).to_fixed(2)
   expect tab.attribute(point, "data-tip") == "{name}: {stars} stars, 0 hires" and stars != "3.50"
+  along = F64(world.crowd.reveal_talent(id) - 250) / 2.5
+  style = tab.attribute(point, "style") else ""
+  expect style.contains("left: {along}%;") and style.contains("bottom: 0%;")
 
   for _ in 0..2 { tab.click("Next month") }
   var later = copy world
