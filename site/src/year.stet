@@ -58,6 +58,20 @@ pub fn Year.set_policy(edit self, chosen: Policy) {
   if chosen != @policy() { @changes.push(Change { at: @now(), policy: chosen }) }
 }
 
+// The last change of each day. Dragging a slider while the clock runs makes several.
+pub fn Year.daily_changes(self) -> List<Change> {
+  var kept = List<Change>()
+  for change in @changes {
+    if kept.last() is some(last) and last.at / calendar.day == change.at / calendar.day {
+      _ = kept.pop()
+    }
+
+    kept.push(change)
+  }
+
+  kept
+}
+
 pub fn Year.advance_to(edit self, hour: Hour) {
   current = @policy()
   while @now() < hour and not @is_over() {

@@ -29,6 +29,16 @@ test "changes at one moment merge, and vanish if they cancel out" {
   expect year.changes == [Change { at: 0, policy: careful }]
 }
 
+test "the log keeps the last change of each day" {
+  var year = Year(1)
+  for wave_size in 1..=6 {
+    year.set_policy(Policy { wave_size })
+    year.advance_to(year.now() + calendar.step)
+  }
+
+  expect year.daily_changes().map(it => (it.at, Int(it.policy.wave_size))) == [(18, 4), (30, 6)]
+}
+
 test "a diary plays back the very same year" (seed: Seed, turns: [(u8, Policy); 3]) {
   set_time_limit(120s)
   var year = Year(seed)

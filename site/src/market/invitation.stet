@@ -32,7 +32,6 @@ pub data Invitation {
   wave: Int,
   sent_at: Hour,
   status: Status = :waiting,
-  answered_at: Hour? = none,
   closed_at: Hour? = none,
 }
 
@@ -42,8 +41,8 @@ pub fn Invitation.is_open(self) -> Bool { @status.is_open }
 
 pub fn Invitation.after(self, reply: Reply, now: Hour) -> Invitation {
   match reply {
-    :proposal => Invitation { ..self, status: :proposed, answered_at: now }
-    :refusal => Invitation { ..self, status: :declined, answered_at: now, closed_at: now }
+    :proposal => Invitation { ..self, status: :proposed }
+    :refusal => Invitation { ..self, status: :declined, closed_at: now }
     :silence => Invitation { ..self, status: :lapsed, closed_at: now }
   }
 }

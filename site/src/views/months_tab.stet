@@ -36,7 +36,7 @@ pub view MonthsTab() {
       <p class="muted">"None yet, so the old habit stands: {policy.old_habit.describe()}"</p>
     }
     <dl>
-      for change in session.current.changes key change.at {
+      for change in session.current.daily_changes() key change.at {
         <dt>{calendar.date(change.at)}</dt>
         <dd>{change.policy.describe()}</dd>
       }

@@ -58,6 +58,7 @@ view Briefing() {
 // The two sides of the problem: who is swamped, and who is left out.
 view Pressure() {
   live inboxes = session.market.inboxes()
+  live uninvited = roster.uninvited_newcomers(session.market)
 
   <div class="pressure">
     <p>
@@ -65,8 +66,9 @@ view Pressure() {
       "open invitations are with the early winners"
     </p>
     <p>
-      <b class="newcomer">"{roster.uninvited_newcomers(session.market)}"</b>
-      "newcomers have had no invitation in 30 days"
+      <b class="newcomer">"{@uninvited}"</b>
+      if @uninvited == 1 { "newcomer has" } else { "newcomers have" }
+      " had no invitation in 30 days"
     </p>
   </div>
 }

@@ -24,9 +24,7 @@ pub view JobStory(job: Job, on.close) {
       if job.review is some(stars) { " The work got {stars.with_noun("star", "stars")}." }
     </p>
     if job.invitations.is_empty() {
-      <p class="facts">
-        "Everyone who has the skills is fully booked, at the inbox limit or gone."
-      </p>
+      <p class="facts">"Nobody with the skills has been free to invite."</p>
     }
     for number in 1..=job.waves_sent() { <Wave number={number} invited={job.wave(number)}/> }
   </article>
