@@ -35,9 +35,9 @@ pub type Job {
   claim every it in @invitations { (it.status == :won) == (@winner == it.person()) }
   claim if @winner is not none { @closed_at is not none }
   claim if @review is not none { @winner is not none }
-  // A closed job has no invitation that's still open.
+  // A closed job leaves nobody waiting, and no proposal on the table.
   claim if @closed_at is not none {
-    every it in @invitations { not it.is_open() }
+    every it in @invitations { it.status != :waiting and it.status != :proposed }
   }
 
 pub fn Job.new(brief: Brief) -> Job { Job { brief } }
