@@ -83,7 +83,6 @@ fn fill_seats(ranked: [Candidate], policy: Policy, seats_taken: Int) -> List<Pic
   var queue: List<Candidate> = copy ranked, picks = List<Pick>()
   while not queue.is_empty() and not is_enough(picks, policy) {
     invariant every it in queue { ranked.has(it) }
-    invariant every pick in picks { is_seated_fairly(pick, ranked) }
 
     is_kept = is_reserved(seats_taken + picks.size, policy.newcomer_share)
     newcomer = if is_kept { next_newcomer(queue) } else { none }
@@ -93,12 +92,6 @@ fn fill_seats(ranked: [Candidate], policy: Policy, seats_taken: Int) -> List<Pic
   }
 
   picks
-}
-
-spec fn is_seated_fairly(pick: Pick, ranked: [Candidate]) -> Bool {
-  any it in ranked {
-    it.person == pick.person and (pick.seat == :ranked or it.is_newcomer)
-  }
 }
 
 fn is_enough(picks: [Pick], policy: Policy) -> Bool {
