@@ -35,16 +35,15 @@ The year is saved in the browser. If two tabs are open, a reload brings back the
 - **Rankings use only observed replies and reviews.** Two people with the same replies and reviews
   get the same score, and candidates are listed in order of score. With the same history, the
   console sends the same invitations whatever anybody's hidden talent is.
-- A wave has at most twelve people, and stops growing as soon as it's large enough for the policy.
-  Nobody is invited to the same job twice.
+- The console never plans a wave of more than twelve, and nobody is invited to the same job twice.
 
 The compiler also refuses any use of `reveal_talent` outside the one chart that shows talent.
 
 ## What's only tested
 
 - The formulas for a rating and a reply chance, and that the right replies and reviews reach them.
-- That a wave takes people from the top of the list and is sent on time, the inbox limit, and the
-  share and order of newcomers' seats.
+- That a wave is the size that the policy asks for, takes people from the top of the list and is
+  sent on time. Likewise the inbox limit, and the share and order of newcomers' seats.
 - That the simulation behaves as the brief says: small waves lose clients, and large ones waste
   proposals and drive people away.
 - The figures, charts and lists. Page tests read them back, and compare them with sums that are
