@@ -5,5 +5,12 @@ limits site
   may connect to self
   // Hidden talent is shown in one chart, and nothing else may read it.
   only site/src/views/people/talent_chart may use site/src/simulation/crowd.Crowd.reveal_talent
+  // Outside the simulation, nothing may ask what a hidden nature would do, or roll its dice again.
+  only site/src/simulation/ may use site/src/simulation/ except site/src/simulation/world.stet, site/src/simulation/season.stet, site/src/simulation/crowd.Crowd.reveal_talent
+  only site/src/year, site/src/rehearsal may use site/src/simulation/world.stet
+  // Only the console invites anyone, and only the lead's own controls set its policy.
+  only site/src/console/waves may use site/src/market/market.Market.invite
+  only site/src/session may use site/src/year.Year.set_policy
+  only site/src/views/policy_panel, site/src/views/rehearsal_tab may use site/src/session.adopt
 
 ui site/

@@ -20,6 +20,9 @@ pub fn size_text(it: Policy) -> Text {
 }
 
 pub fn play(seed: Int, chosen: Policy) -> Tally {
+  // From January on, it runs on the chosen policy.
+  claim before World.advance(world, given) { given == chosen or world.market.now < 0 }
+
   var world = World(seed)
   early_winners = tally.top_winners(world.market)
   while world.market.now < calendar.year { world.advance(chosen) }

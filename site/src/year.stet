@@ -22,6 +22,8 @@ pub type Year {
   pub readonly untouched: World,
   pub readonly early_winners: List<PersonId>,
 }
+  // The policy changes only when the lead changes it.
+  claim every method except [set_policy] { @changes == old @changes }
 
 pub fn Year.new(seed: Seed) -> Year {
   start = World(seed)
@@ -73,11 +75,24 @@ pub fn Year.daily_changes(self) -> List<Change> {
 }
 
 pub fn Year.advance_to(edit self, hour: Hour) {
-  current = @policy()
-  while @now() < hour and not @is_over() {
-    @world.advance(current)
-    @untouched.advance(old_habit)
-  }
+  claim never uses World.advance except [Year.step]
+
+  while @now() < hour and not @is_over() { @step() }
+}
+
+fn Year.step(edit self) {
+  // The lead's market runs on her policy, and its twin on the old habit.
+  claim identical(@world, advanced(old @world, old @policy()))
+  claim identical(@untouched, advanced(old @untouched, old_habit))
+
+  @world.advance(@policy())
+  @untouched.advance(old_habit)
+}
+
+// A claim can't call a method that edits, so it calls this.
+fn advanced(take next: World, chosen: Policy) -> World {
+  next.advance(chosen)
+  next
 }
 
 pub fn Year.tally(self, period: Period) -> Tally { tally.of(@world.market, @early_winners, period) }

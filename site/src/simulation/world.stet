@@ -18,6 +18,8 @@ pub type World { dice: Dice, pub readonly crowd: Crowd, pub readonly market: Mar
 
 // The world on January 1, with its history behind it.
 pub fn World.new(seed: Int) -> World {
+  claim before World.advance(_, given) { given == policy.old_habit }
+
   dice = Dice { seed }
   var world = World { dice, crowd: Crowd(dice), market: Market(-history) }
   for _ in 0..founders { world.sign_up() }
@@ -26,27 +28,42 @@ pub fn World.new(seed: Int) -> World {
 }
 
 pub fn World.advance(edit self, policy: Policy) {
+  // The console has one turn, under the policy that it was given, and nothing else invites anyone.
+  claim waves.send_due_waves.calls.size == 1
+  claim before waves.send_due_waves(_, given) { given == policy }
+  claim never uses Market.invite except [waves.send_due_waves]
+
+  @let_people_act()
+  waves.send_due_waves(edit @market, policy)
+  @market.tick()
+}
+
+// Take any two worlds, whatever their dice and hidden natures. If their books read the same once
+// people have acted, then they still do after the whole step, with every invitation that it sent.
+pub fn talent_is_never_consulted(world: World, other: World, policy: Policy) -> ProofOnly<Bool> {
+  claim result
+
+  var seen = copy world, other_seen = copy other
+  seen.let_people_act()
+  other_seen.let_people_act()
+
+  var next = copy world, other_next = copy other
+  next.advance(policy)
+  other_next.advance(policy)
+  proof_only(
+    not identical(seen.market, other_seen.market) or identical(next.market, other_next.market)
+  )
+}
+
+// This is the only part of a step that hidden natures have a say in.
+fn World.let_people_act(edit self) {
+  claim never uses Market.invite
+
   @deliver_work()
   @answer_invitations()
   @decide_jobs()
   @come_and_go()
   @post_jobs()
-  @send_invitations(policy)
-  @market.tick()
-}
-
-// The console is handed the market's books, and never the crowd.
-fn World.send_invitations(edit self, policy: Policy) { waves.send_due_waves(edit @market, policy) }
-
-// Swap everybody's hidden nature for any other, along with the dice that made it, and the console
-// sends just the same invitations.
-pub fn talent_is_never_consulted(world: World, other: World, policy: Policy) -> ProofOnly<Bool> {
-  claim result
-
-  var real = copy world, swapped = World { ..other, market: world.market }
-  real.send_invitations(policy)
-  swapped.send_invitations(policy)
-  proof_only(identical(real.market, swapped.market))
 }
 
 fn World.deliver_work(edit self) {
