@@ -1,8 +1,10 @@
 // Decides when a job gets its next wave of invitations, how large that is, and who is in it.
 import ../market/calendar { Hour }
+import ../market/freelancer { Freelancer }
 import ../market/invitation { Percent, PersonId, Pick, Seat }
 import ../market/job { Job, JobId }
 import ../market/market { Market }
+import ./fairness { is_free, is_new, outranks, waiting_since }
 import ./policy { NewcomerShare, Policy, largest_wave }
 import ./ranking
 
@@ -36,17 +38,22 @@ fn plan_wave(market: Market, id: JobId, policy: Policy) -> List<Pick> {
 
 // The best come first. Of two who tie, the one who has waited longer does.
 fn candidates(market: Market, id: JobId, policy: Policy) -> List<Candidate> {
-  claim every it in result { market.may_invite(id, it.person) }
+  // Everybody who is free is listed once, and nobody else is.
+  claim every it in result { is_free(market, id, policy, it.person) }
+  claim every person in 0..market.people.size {
+    if is_free(market, id, policy, person) { result.any(it => it.person == person) }
+  }
 
-  // With no inbox limit, nobody who could take the job is left off the list.
+  claim every later in 0..result.size {
+    every earlier in 0..later { result[earlier].person != result[later].person }
+  }
+
   claim if policy.inbox_limit is none {
     result.size == range_list(0, market.people.size).count(person => market.may_invite(id, person))
   }
 
-  claim every at in 1..result.size { result[at - 1].score >= result[at].score }
-  claim every it in result {
-    it.score == ranking.score(market.people[it.person].record, policy.reply_weight)
-  }
+  claim is_in_order(result)
+  claim every it in result { describes(it, market.people[it.person], policy) }
 
   inboxes = market.inboxes()
   var found = List<Candidate>()
@@ -64,6 +71,22 @@ fn candidates(market: Market, id: JobId, policy: Policy) -> List<Candidate> {
 
   found.sort_by(it => (-it.score, it.idle_since))
   found
+}
+
+spec fn is_in_order(listed: [Candidate]) -> Bool {
+  every later in 0..listed.size {
+    every earlier in 0..later {
+      (a, b) = (listed[earlier], listed[later])
+      a.score > b.score or (a.score == b.score and a.idle_since <= b.idle_since)
+    }
+  }
+}
+
+spec fn describes(it: Candidate, person: Freelancer, policy: Policy) -> Bool {
+  it.score == ranking.score(person.record, policy.reply_weight)
+    and it.chance == ranking.reply_chance(person.record)
+    and it.is_newcomer == is_new(person)
+    and it.idle_since == waiting_since(person)
 }
 
 // A reserved seat goes to the newcomer who has waited longest, or by rank if none is free.

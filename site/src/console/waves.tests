@@ -1,4 +1,4 @@
-import ../market/samples { ask, code, complete_job, join, post }
+import ../market/samples { ask, code, complete_job, invite, join, post }
 
 // People 0 to 2 are known, with three reviews each of 3, 5 and 4 stars, and each has a chance of
 // 76%. People 3 and 4 are newcomers, at 40%. Person 5 has the wrong skill.
@@ -27,6 +27,20 @@ test "a fixed wave takes the best rated, and stops when it runs out of people" {
   var market = sample_market()
   expect first_wave(edit market, Policy { wave_size: 2 }) == [1, 2]
   expect first_wave(edit market, Policy { wave_size: 12 }) == [1, 2, 3, 4, 0]
+}
+
+test "the longer wait breaks a tie, whether it began with an invitation or with joining" {
+  var market = Market(0)
+  (ana, ben, cy) = (join(edit market), join(edit market), join(edit market))
+  earlier = post(edit market)
+  market.tick()
+  expect invite(edit market, earlier, ben)
+  market.tick()
+  dee = join(edit market)
+  market.tick()
+  expect invite(edit market, earlier, ana)
+  market.lose(earlier)
+  expect first_wave(edit market, Policy {}) == [cy, ben, dee, ana].map(it => Int(it))
 }
 
 test "a learned wave grows until it expects enough proposals" {

@@ -54,6 +54,15 @@ pub fn Market.join(edit self, profile: Profile) {
 pub fn Market.post(edit self, brief: Brief) { @jobs.push(Job(brief)) }
 
 pub fn Market.open_jobs(self) -> List<JobId> {
+  claim every id in result { id < @jobs.size and @jobs[id].is_open() }
+  claim every id, job in @jobs {
+    if job.is_open() { result.has(id) }
+  }
+
+  claim every later in 0..result.size {
+    every earlier in 0..later { result[earlier] < result[later] }
+  }
+
   var ids = List<JobId>()
   for id, job in @jobs {
     if job.is_open() { ids.push(id) }
@@ -145,6 +154,9 @@ fn withdraw_everywhere(edit jobs: List<Job>, person: PersonId, now: Hour) {
 
 // How many open invitations each person holds, whether or not they've sent a proposal.
 pub fn Market.inboxes(self) -> List<Int> {
+  claim result.size == @people.size
+  claim every person, count in result { count == @inbox_of(person) }
+
   var counts = List.filled(@people.size, 0)
   for job in @jobs {
     if not job.is_open() { continue }
@@ -154,4 +166,8 @@ pub fn Market.inboxes(self) -> List<Int> {
   }
 
   counts
+}
+
+pub spec fn Market.inbox_of(self, person: PersonId) -> Int {
+  @jobs.sum(job => job.invitations.count(it => it.person() == person and it.is_open()))
 }
