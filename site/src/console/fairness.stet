@@ -1,11 +1,21 @@
 // What a wave owes to freelancers, in terms of the market's books alone. The claims in waves.stet
 // use these. None of it runs, and it shares no helper or constant with the code that plans a wave.
+import ../market/calendar { Hour }
 import ../market/freelancer { Freelancer }
-import ../market/invitation { PersonId }
-import ../market/job { JobId }
+import ../market/invitation { Invitation, PersonId, Pick }
+import ../market/job { Job, JobId }
 import ../market/market { Market }
 import ./policy { Policy }
 import ./ranking
+
+// `market` is how the books stood just before the wave went out.
+pub spec fn is_fair_wave(market: Market, id: JobId, policy: Policy, picks: [Pick]) -> Bool {
+  picks.size <= 12
+    and seats_free_people(market, id, policy, picks)
+    and is_right_size(market, id, policy, picks)
+    and passes_nobody_over(market, id, policy, picks)
+    and every pick in picks { pick.seat == :ranked or is_new(market.people[pick.person]) }
+}
 
 pub spec fn is_new(person: Freelancer) -> Bool { person.record.reviews < 3 }
 
@@ -20,8 +30,94 @@ pub spec fn is_free(market: Market, id: JobId, policy: Policy, person: PersonId)
 }
 
 // The higher score comes first, and the longer wait breaks a tie.
-pub spec fn outranks(a: Freelancer, b: Freelancer, policy: Policy) -> Bool {
+spec fn outranks(a: Freelancer, b: Freelancer, policy: Policy) -> Bool {
   score = ranking.score(a.record, policy.reply_weight)
   other_score = ranking.score(b.record, policy.reply_weight)
   score > other_score or (score == other_score and waiting_since(a) < waiting_since(b))
+}
+
+// A wave is full at the size that the policy asks for, or once it expects the policy's aim.
+pub spec fn is_full(picks: [Pick], policy: Policy) -> Bool {
+  if policy.sizing == :fixed {
+    picks.size >= policy.wave_size
+  } else {
+    picks.size >= 12 or picks.sum(pick => pick.chance) >= policy.aim
+  }
+}
+
+// This person could have been invited, and isn't in any of these seats.
+spec fn is_left_out(
+  market: Market,
+  id: JobId,
+  policy: Policy,
+  picks: [Pick],
+  person: PersonId,
+) -> Bool {
+  is_free(market, id, policy, person) and every pick in picks { pick.person != person }
+}
+
+// Everybody in the wave is free, is in it once, and is counted at the chance that their replies
+// give.
+spec fn seats_free_people(market: Market, id: JobId, policy: Policy, picks: [Pick]) -> Bool {
+  every at, pick in picks {
+    pick.person < market.people.size
+      and is_left_out(market, id, policy, picks[..at], pick.person)
+      and pick.chance == ranking.reply_chance(market.people[pick.person].record)
+  }
+}
+
+// A wave stops growing once it's full, and not before, unless it runs out of people.
+spec fn is_right_size(market: Market, id: JobId, policy: Policy, picks: [Pick]) -> Bool {
+  (picks.is_empty() or not is_full(picks[..picks.size - 1], policy))
+    and (is_full(picks, policy) or every person in 0..market.people.size {
+      not is_left_out(market, id, policy, picks, person)
+    })
+}
+
+// A seat by rank goes to the best of those who are left, and a reserved one to the newcomer who has
+// waited longest.
+spec fn passes_nobody_over(market: Market, id: JobId, policy: Policy, picks: [Pick]) -> Bool {
+  every at, pick in picks {
+    every person, other in market.people {
+      if pick.person < market.people.size and is_left_out(market, id, policy, picks[..at], person) {
+        chosen = market.people[pick.person]
+        match pick.seat {
+          :ranked => not outranks(other, chosen, policy)
+          :reserved => not is_new(other) or waiting_since(chosen) <= waiting_since(other)
+        }
+      }
+    }
+  }
+}
+
+// The invitations that a job has gained.
+pub spec fn gained(before: Job, after: Job) -> [Invitation] {
+  after.invitations[min(before.invitations.size, after.invitations.size)..]
+}
+
+// An open job's first wave is due at once, and each later one after the policy's wait.
+pub spec fn is_due(job: Job, policy: Policy, now: Hour) -> Bool {
+  job.closed_at is none
+    and (job.invitations.last() is not some(latest)
+      or (latest.wave < policy.waves and latest.sent_at + policy.hours_between_waves <= now))
+}
+
+// Since `before`, the job has gained no more than twelve invitations. They're all in its next wave,
+// which was due, and a reserved seat has gone to nobody but a newcomer.
+pub spec fn gains_one_wave_at_most(before: Market, id: JobId, job: Job, policy: Policy) -> Bool {
+  was = before.jobs.get(id) else return false
+  gained(was, job).size <= 12 and every it in gained(was, job) {
+    is_due(was, policy, before.now)
+      and it.wave == (was.invitations.last()?.wave else 0) + 1
+      and it.sent_at == before.now
+      and (it.pick.seat == :ranked
+        or (it.person() < before.people.size and is_new(before.people[it.person()])))
+  }
+}
+
+// The job has gained an invitation since it `was` like that, or else nobody is free to be invited.
+pub spec fn is_served(was: Job, market: Market, id: JobId, policy: Policy) -> Bool {
+  job = market.jobs.get(id) else return false
+  job.invitations.size > was.invitations.size
+    or every person in 0..market.people.size { not is_free(market, id, policy, person) }
 }

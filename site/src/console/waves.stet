@@ -1,10 +1,12 @@
 // Decides when a job gets its next wave of invitations, how large that is, and who is in it.
 import ../market/calendar { Hour }
 import ../market/freelancer { Freelancer }
-import ../market/invitation { Percent, PersonId, Pick, Seat }
+import ../market/invitation { Invitation, Percent, PersonId, Pick, Seat }
 import ../market/job { Job, JobId }
 import ../market/market { Market }
-import ./fairness { is_free, is_new, outranks, waiting_since }
+import ./fairness {
+  gained, gains_one_wave_at_most, is_due, is_free, is_full, is_new, is_served, waiting_since,
+}
 import ./policy { NewcomerShare, Policy, largest_wave }
 import ./ranking
 
@@ -18,11 +20,91 @@ data Candidate {
 }
 
 pub fn send_due_waves(edit market: Market, policy: Policy) {
-  for id in market.open_jobs() {
-    if not is_wave_due(market.jobs[id], policy, market.now) { continue }
-    wave = market.jobs[id].waves_sent() + 1
-    for pick in plan_wave(market, id, policy) { _ = market.invite(id, pick, wave) }
+  claim market.jobs.size == old market.jobs.size and market.now == old market.now
+  claim every id, job in market.jobs { gains_one_wave_at_most(old market, id, job, policy) }
+
+  // A wave that's due is held back only if nobody is free.
+  claim every id, job in old market.jobs {
+    if is_due(job, policy, market.now) { is_served(job, market, id, policy) }
   }
+
+  // Every invitation is sent by send_wave, so its claims hold of each wave in turn.
+  claim never uses Market.invite except [send_wave]
+  claim before send_wave(_, _, given) { given == policy }
+
+  open = market.open_jobs()
+  for at, id in open {
+    invariant only_invites(old market, market)
+    invariant every later in open[at..] { market.jobs[later] == old market.jobs[later] }
+    invariant every other, job in market.jobs {
+      gains_one_wave_at_most(old market, other, job, policy)
+    }
+
+    invariant every done in open[..at] {
+      if is_due(old market.jobs[done], policy, market.now) {
+        is_served(old market.jobs[done], market, done, policy)
+      }
+    }
+
+    if not is_wave_due(market.jobs[id], policy, market.now) { continue }
+    spec before = market
+    send_wave(edit market, id, policy)
+    prove is_served(before.jobs[id], market, id, policy)
+    prove every done in open[..at] {
+      every person in 0..market.people.size {
+        if is_free(market, done, policy, person) { is_free(before, done, policy, person) }
+      }
+    }
+  }
+}
+
+fn send_wave(edit market: Market, id: JobId, policy: Policy) {
+  proved require id < market.jobs.size
+  claim only_invites(old market, market)
+  claim every other, job in old market.jobs { other == id or market.jobs[other] == job }
+  claim is_served(old market.jobs[id], market, id, policy)
+  claim fairness.is_fair_wave(
+    old market,
+    id,
+    policy,
+    gained(old market.jobs[id], market.jobs[id]).map(it => it.pick),
+  )
+  claim every it in gained(old market.jobs[id], market.jobs[id]) {
+    it.wave == old market.jobs[id].waves_sent() + 1 and it.sent_at == market.now
+  }
+
+  wave = market.jobs[id].waves_sent() + 1
+  picks = plan_wave(market, id, policy)
+  for at, pick in picks {
+    invariant only_invites(old market, market)
+    invariant every other, job in old market.jobs { other == id or market.jobs[other] == job }
+    invariant market.jobs[id].invitations
+      == old market.jobs[id].invitations
+        + picks[..at].map(it => Invitation { pick: it, wave, sent_at: old market.now })
+
+    prove market.may_invite(id, pick.person)
+    _ = market.invite(id, pick, wave)
+  }
+
+  prove gained(old market.jobs[id], market.jobs[id]).map(it => it.pick) == picks
+}
+
+// Inviting people changes nothing that decides who may be invited, except that inboxes fill.
+spec fn only_invites(before: Market, after: Market) -> Bool {
+  after.now == before.now
+    and after.jobs.size == before.jobs.size
+    and after.people.size == before.people.size
+    and (every id, job in before.jobs {
+      after.jobs[id].brief == job.brief
+        and after.jobs[id].closed_at == job.closed_at
+        and after.jobs[id].invitations.size >= job.invitations.size
+    })
+    and every person, it in before.people {
+      after.people[person].record.reviews == it.record.reviews
+        and after.people[person].profile == it.profile
+        and after.people[person].is_available() == it.is_available()
+        and after.inbox_of(person) >= before.inbox_of(person)
+    }
 }
 
 // If nobody is free, the wave stays due, and goes out as soon as somebody is.
@@ -32,6 +114,8 @@ fn is_wave_due(job: Job, policy: Policy, now: Hour) -> Bool {
 }
 
 fn plan_wave(market: Market, id: JobId, policy: Policy) -> List<Pick> {
+  claim fairness.is_fair_wave(market, id, policy, result)
+
   seats_taken = market.people.sum(person => person.record.invitations)
   fill_seats(candidates(market, id, policy), policy, seats_taken)
 }
@@ -44,9 +128,7 @@ fn candidates(market: Market, id: JobId, policy: Policy) -> List<Candidate> {
     if is_free(market, id, policy, person) { result.any(it => it.person == person) }
   }
 
-  claim every later in 0..result.size {
-    every earlier in 0..later { result[earlier].person != result[later].person }
-  }
+  claim lists_each_once(result)
 
   claim if policy.inbox_limit is none {
     result.size == range_list(0, market.people.size).count(person => market.may_invite(id, person))
@@ -73,6 +155,12 @@ fn candidates(market: Market, id: JobId, policy: Policy) -> List<Candidate> {
   found
 }
 
+spec fn lists_each_once(listed: [Candidate]) -> Bool {
+  every later in 0..listed.size {
+    every earlier in 0..later { listed[earlier].person != listed[later].person }
+  }
+}
+
 spec fn is_in_order(listed: [Candidate]) -> Bool {
   every later in 0..listed.size {
     every earlier in 0..later {
@@ -91,21 +179,26 @@ spec fn describes(it: Candidate, person: Freelancer, policy: Policy) -> Bool {
 
 // A reserved seat goes to the newcomer who has waited longest, or by rank if none is free.
 fn fill_seats(ranked: [Candidate], policy: Policy, seats_taken: Int) -> List<Pick> {
-  // A wave stops growing once it's enough, and not before, unless it runs out of people.
-  claim result.size <= largest_wave
-  claim is_enough(result, policy) or result.size == ranked.size
-  claim result.is_empty() or not is_enough(result[..result.size - 1], policy)
+  proved require is_in_order(ranked) and lists_each_once(ranked)
 
-  // A reserved seat never goes to anyone but a newcomer.
-  claim every pick in result {
-    any it in ranked {
-      it.person == pick.person and (pick.seat == :ranked or it.is_newcomer)
-    }
+  // A wave stops growing once it's full, and not before, unless it runs out of people.
+  claim result.size <= 12
+  claim is_full(result, policy) or result.size == ranked.size
+  claim is_full(result, policy) or every it in ranked { is_seated(result, it) }
+  claim result.is_empty() or not is_full(result[..result.size - 1], policy)
+
+  claim every at, pick in result {
+    any it in ranked { deserves(it, pick, ranked, result[..at]) }
   }
 
   var queue: List<Candidate> = copy ranked, picks = List<Pick>()
   while not queue.is_empty() and not is_enough(picks, policy) {
-    invariant every it in queue { ranked.has(it) }
+    invariant every it in queue { ranked.has(it) and not is_seated(picks, it) }
+    invariant every it in ranked { queue.has(it) or is_seated(picks, it) }
+    invariant is_in_order(queue) and lists_each_once(queue)
+    invariant every at, pick in picks {
+      any it in ranked { deserves(it, pick, ranked, picks[..at]) }
+    }
 
     is_kept = is_reserved(seats_taken + picks.size, policy.newcomer_share)
     newcomer = if is_kept { next_newcomer(queue) } else { none }
@@ -115,6 +208,25 @@ fn fill_seats(ranked: [Candidate], policy: Policy, seats_taken: Int) -> List<Pic
   }
 
   picks
+}
+
+spec fn is_seated(picks: [Pick], it: Candidate) -> Bool {
+  any pick in picks { pick.person == it.person }
+}
+
+// The pick is this candidate's, and nobody who was still without a seat had a better right to it.
+spec fn deserves(it: Candidate, pick: Pick, ranked: [Candidate], earlier: [Pick]) -> Bool {
+  it.person == pick.person
+    and it.chance == pick.chance
+    and not is_seated(earlier, it)
+    and (pick.seat == :ranked or it.is_newcomer)
+    and every other in ranked {
+      is_seated(earlier, other) or match pick.seat {
+        :ranked =>
+          it.score > other.score or (it.score == other.score and it.idle_since <= other.idle_since)
+        :reserved => not other.is_newcomer or it.idle_since <= other.idle_since
+      }
+    }
 }
 
 fn is_enough(picks: [Pick], policy: Policy) -> Bool {
@@ -130,6 +242,13 @@ fn is_reserved(seat: Int, share: NewcomerShare) -> Bool {
 }
 
 fn next_newcomer(queue: [Candidate]) -> Size? {
+  claim (result is none) == every it in queue { not it.is_newcomer }
+  claim if result is some(at) {
+    at < queue.size
+      and queue[at].is_newcomer
+      and every it in queue { not it.is_newcomer or queue[at].idle_since <= it.idle_since }
+  }
+
   idle_since = try queue.filter(it => it.is_newcomer).map(it => it.idle_since).min()
   queue.find_where(it => it.is_newcomer and it.idle_since == idle_since)
 }
