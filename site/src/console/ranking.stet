@@ -1,5 +1,5 @@
 // What the console believes about a freelancer. Each belief is worked out from a Record alone.
-import ../market/invitation { Percent }
+import ../market/invitation { Percent, Reply }
 import ../market/record { Record }
 
 // Until somebody has this many reviews, their quality counts as unknown.
@@ -39,6 +39,24 @@ pub proof fn only_replies_and_reviews_count(a: Record, b: Record, reply_weight: 
   require a.recent_replies == b.recent_replies and a.reviews == b.reviews and a.stars == b.stars
 
   claim score(a, reply_weight) == score(b, reply_weight)
+}
+
+// Nobody is ranked lower for having better reviews, or for having proposed more often.
+pub proof fn doing_better_never_hurts(better: Record, worse: Record, reply_weight: Percent) {
+  require better.reviews == worse.reviews and better.stars >= worse.stars
+  require better.recent_replies.size == worse.recent_replies.size
+  require better.recent_replies.count(it => it == :proposal)
+    >= worse.recent_replies.count(it => it == :proposal)
+
+  claim score(better, reply_weight) >= score(worse, reply_weight)
+}
+
+// An invitation that lapses, or is declined, never raises a reply chance.
+pub proof fn silence_never_helps(before: Record, after: Record, reply: Reply) {
+  require reply != :proposal
+    and after.recent_replies == record.latest(before.recent_replies + [reply])
+
+  claim reply_chance(after) <= reply_chance(before)
 }
 
 test "beliefs start at a guess, and move toward what is seen" {

@@ -37,7 +37,11 @@ pub data Invitation {
 
 pub fn Invitation.person(self) -> PersonId { @pick.person }
 
-pub fn Invitation.is_open(self) -> Bool { @status.is_open }
+pub fn Invitation.is_open(self) -> Bool {
+  claim result == (@status is :waiting | :proposed)
+
+  @status.is_open
+}
 
 pub fn Invitation.after(self, reply: Reply, now: Hour) -> Invitation {
   match reply {
@@ -51,6 +55,10 @@ pub fn Invitation.after(self, reply: Reply, now: Hour) -> Invitation {
 pub fn Invitation.closed(self, now: Hour) -> Invitation {
   claim not result.is_open()
   claim if @is_open() { result.closed_at == now } else { result == self }
+
+  // A proposal that's closed counts as unpaid, and closing early never counts as a lapse.
+  claim if @status == :proposed { result.status == :unpaid }
+  claim if @status == :waiting { result.status == :unneeded }
 
   match @status {
     :waiting => Invitation { ..self, status: :unneeded, closed_at: now }

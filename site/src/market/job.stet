@@ -46,6 +46,10 @@ pub fn Job.is_open(self) -> Bool { @closed_at is none }
 
 // Who is working on it now, if anyone is.
 pub fn Job.worker(self) -> PersonId? {
+  claim every person: PersonId {
+    (result == person) == (@winner == person and @review is none)
+  }
+
   if @review is none { @winner } else { none }
 }
 

@@ -4,6 +4,7 @@ import ./calendar { Hour }
 import ./freelancer { Departure, Freelancer, Profile, Reason }
 import ./invitation { PersonId, Pick, Reply }
 import ./job { Brief, Job, JobId, Stars }
+import ./record
 
 pub type Market {
   pub readonly now: Hour,
@@ -19,7 +20,10 @@ pub type Market {
   // Whoever holds an open invitation is still here, and has room for the job.
   claim every job in @jobs {
     every it in job.invitations {
-      if it.is_open() { @people[it.person()].is_available() }
+      holder = @people[it.person()]
+      if it.status is :waiting | :proposed {
+        holder.departure is none and holder.jobs_in_hand < holder.profile.capacity
+      }
     }
   }
   // Nobody ever works on more jobs than they said they could.
@@ -30,8 +34,34 @@ pub type Market {
   claim every job in @jobs {
     if job.winner is some(winner) { winner < @people.size }
   }
+  // A record holds the reviews of the jobs that its owner did, each once, and no others.
+  claim every id, person in @people {
+    person.record.reviews == @jobs.count(job => job.winner == id and job.review is not none)
+      and person.record.stars
+        == @jobs.sum(job => if job.winner == id { job.review else 0 } else { 0 })
+      and person.record.wins == @jobs.count(job => job.winner == id)
+  }
+  // Only an answer or a lapse counts toward a reply chance. An invitation that closes sooner
+  // doesn't.
+  claim every method except [hear] { keeps_replies((old self).people, @people) }
+  // A wait starts again only with an invitation.
+  claim every method except [invite] { keeps_waits((old self).people, @people) }
   // A job is awarded once. After it has closed, its winner and its invitations never change.
   claim every method { keeps_closed_jobs((old self).jobs, @jobs) }
+
+spec fn keeps_replies(before: [Freelancer], after: [Freelancer]) -> Bool {
+  before.size <= after.size and every id, person in after {
+    person.record.recent_replies
+      == if id < before.size { before[id].record.recent_replies } else { [] }
+  }
+}
+
+spec fn keeps_waits(before: [Freelancer], after: [Freelancer]) -> Bool {
+  before.size <= after.size and every id, person in before {
+    after[id].joined_at == person.joined_at
+      and after[id].record.last_invited_at == person.record.last_invited_at
+  }
+}
 
 spec fn keeps_closed_jobs(before: [Job], after: [Job]) -> Bool {
   before.size <= after.size and every id, job in before {
@@ -85,6 +115,10 @@ pub fn Market.invite(edit self, id: JobId, pick: Pick, wave: Int) -> Bool {
   claim result == (old self).may_invite(id, pick.person)
   claim if result { @jobs[id].has(pick.person, :waiting) } else { identical(self, old self) }
 
+  // This person's wait starts again, and nobody else's does.
+  claim if result { @people[pick.person].record.last_invited_at == @now }
+  claim every other, it in old @people { other == pick.person or @people[other] == it }
+
   // Nobody is asked to take on more than they can do, going by the jobs themselves.
   claim if result {
     @jobs.count(job => job.winner == pick.person and job.review is none)
@@ -99,6 +133,20 @@ pub fn Market.invite(edit self, id: JobId, pick: Pick, wave: Int) -> Bool {
 
 // A reply only counts if its invitation is still waiting for one.
 pub fn Market.hear(edit self, id: JobId, person: PersonId, reply: Reply) {
+  claim if (old @jobs)[id].has(person, :waiting) {
+    @jobs[id].has(person, match reply {
+      :proposal => :proposed
+      :refusal => :declined
+      :silence => :lapsed
+    })
+      and @people[person].record.recent_replies
+        == record.latest((old @people)[person].record.recent_replies + [reply])
+  } else {
+    identical(self, old self)
+  }
+
+  claim every other, it in old @people { other == person or @people[other] == it }
+
   if not @jobs[id].has(person, :waiting) { return }
   @jobs[id].hear(person, reply, @now)
   @people[person].record.note_reply(reply)
@@ -119,6 +167,22 @@ pub fn Market.award(edit self, id: JobId, person: PersonId) -> Bool {
     }
   }
 
+  // Everybody else's invitation to this job closes. On other jobs only the winner's do, and only if
+  // that was their last slot.
+  claim if result {
+    is_full = @people[person].jobs_in_hand == @people[person].profile.capacity
+    every other, job in old @jobs {
+      every at, it in job.invitations {
+        after = @jobs[other].invitations[at]
+        if other == id {
+          it.person() == person or after == it.closed(@now)
+        } else {
+          after == if it.person() == person and is_full { it.closed(@now) } else { it }
+        }
+      }
+    }
+  }
+
   if not @jobs[id].has(person, :proposed) { return false }
   @jobs[id].award(person, @now)
   @people[person].jobs_in_hand += 1
@@ -133,6 +197,9 @@ pub fn Market.lose(edit self, id: JobId) {
 
 // The work is handed in and reviewed, which frees a slot.
 pub fn Market.deliver(edit self, id: JobId, stars: Stars) {
+  claim @jobs[id].review
+    == if (old @jobs)[id].winner is none { none } else { (old @jobs)[id].review else stars }
+
   person = @jobs[id].worker() else return
   @jobs[id].deliver(stars)
   @people[person].jobs_in_hand -= 1

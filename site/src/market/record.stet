@@ -18,6 +18,9 @@ pub type Record {
   claim @recent_replies.size <= replies_kept
   claim @reviews <= @stars <= 5 * @reviews
 
+// The last twelve of these replies.
+pub spec fn latest(replies: [Reply]) -> [Reply] { replies[max(replies.size - 12, 0)..] }
+
 pub fn Record.new() -> Record { Record {} }
 
 pub fn Record.note_invitation(edit self, now: Hour) {

@@ -19,7 +19,7 @@ pub fn Skills.has(self, skill: Skill) -> Bool { @main == skill or @second == ski
 
 pub fn Skills.covers(self, needed: Skills) -> Bool {
   claim result == every skill: Skill {
-    if needed.has(skill) { @has(skill) }
+    if needed.main == skill or needed.second == skill { @main == skill or @second == skill }
   }
 
   @has(needed.main) and @has(needed.second else needed.main)
