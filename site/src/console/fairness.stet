@@ -106,13 +106,16 @@ pub spec fn is_due(job: Job, policy: Policy, now: Hour) -> Bool {
 // which was due, and a reserved seat has gone to nobody but a newcomer.
 pub spec fn gains_one_wave_at_most(before: Market, id: JobId, job: Job, policy: Policy) -> Bool {
   was = before.jobs.get(id) else return false
-  gained(was, job).size <= 12 and every it in gained(was, job) {
-    is_due(was, policy, before.now)
-      and it.wave == (was.invitations.last()?.wave else 0) + 1
-      and it.sent_at == before.now
-      and (it.pick.seat == :ranked
-        or (it.person() < before.people.size and is_new(before.people[it.person()])))
-  }
+  job.invitations == was.invitations + gained(was, job)
+    and gained(was, job).size <= 12
+    and every it in gained(was, job) {
+      is_due(was, policy, before.now)
+        and it.status == :waiting
+        and it.wave == (was.invitations.last()?.wave else 0) + 1
+        and it.sent_at == before.now
+        and (it.pick.seat == :ranked
+          or (it.person() < before.people.size and is_new(before.people[it.person()])))
+    }
 }
 
 // The job has gained an invitation since it `was` like that, or else nobody is free to be invited.

@@ -70,8 +70,12 @@ fn send_wave(edit market: Market, id: JobId, policy: Policy) {
     gained(old market.jobs[id], market.jobs[id]).map(it => it.pick),
   )
   claim every it in gained(old market.jobs[id], market.jobs[id]) {
-    it.wave == old market.jobs[id].waves_sent() + 1 and it.sent_at == market.now
+    it.wave == old market.jobs[id].waves_sent() + 1
+      and it.sent_at == market.now
+      and it.status == :waiting
   }
+
+  claim market.jobs[id].invitations.starts_with(old market.jobs[id].invitations)
 
   wave = market.jobs[id].waves_sent() + 1
   picks = plan_wave(market, id, policy)

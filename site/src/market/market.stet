@@ -46,6 +46,9 @@ pub type Market {
   claim every method except [hear] { keeps_replies((old self).people, @people) }
   // A wait starts again only with an invitation.
   claim every method except [invite] { keeps_waits((old self).people, @people) }
+  // An invitation is only ever sent by `invite`, and only ever lapses by `hear`.
+  claim every method except [invite, hear] { sends_and_lapses_none((old self).jobs, @jobs) }
+  claim every method except [tick] { @now == old @now }
   // A job is awarded once. After it has closed, its winner and its invitations never change.
   claim every method { keeps_closed_jobs((old self).jobs, @jobs) }
 
@@ -60,6 +63,16 @@ spec fn keeps_waits(before: [Freelancer], after: [Freelancer]) -> Bool {
   before.size <= after.size and every id, person in before {
     after[id].joined_at == person.joined_at
       and after[id].record.last_invited_at == person.record.last_invited_at
+  }
+}
+
+spec fn sends_and_lapses_none(before: [Job], after: [Job]) -> Bool {
+  every id, job in after {
+    every at, it in job.invitations {
+      if it.status is :waiting | :lapsed {
+        id < before.size and at < before[id].invitations.size and before[id].invitations[at] == it
+      }
+    }
   }
 }
 
@@ -146,6 +159,13 @@ pub fn Market.hear(edit self, id: JobId, person: PersonId, reply: Reply) {
   }
 
   claim every other, it in old @people { other == person or @people[other] == it }
+  claim @jobs.size == old @jobs.size
+    and every other, job in old @jobs { other == id or @jobs[other] == job }
+  claim @jobs[id].invitations.size == (old @jobs)[id].invitations.size
+  claim every at, it in (old @jobs)[id].invitations {
+    @jobs[id].invitations[at]
+      == if it.person() == person and it.status == :waiting { it.after(reply, @now) } else { it }
+  }
 
   if not @jobs[id].has(person, :waiting) { return }
   @jobs[id].hear(person, reply, @now)

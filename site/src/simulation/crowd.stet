@@ -48,6 +48,9 @@ pub fn Crowd.recruit(edit self) -> Profile {
 // What somebody does about a waiting invitation in this step, if anything. The more invitations
 // they hold, the less likely they are to get to this one.
 pub fn Crowd.reply(self, id: JobId, invited: Invitation, inbox: Int, now: Hour) -> Reply? {
+  // Nobody is taken for silent before two days are up, and by then something has to happen.
+  claim if now - invited.sent_at < 48 { result != :silence } else { result is not none }
+
   (person, age) = (invited.person(), now - invited.sent_at)
   nature = @natures[person]
   attention = nature.attention * season.season_of(calendar.month_of(now)).attention

@@ -1,7 +1,8 @@
 // The market, the people behind it and the console, moved on one step at a time.
 import ../console/policy { Policy }
 import ../console/waves
-import ../market/calendar
+import ../market/calendar { Hour }
+import ../market/invitation { Invitation }
 import ../market/market { Market }
 import ./clients
 import ./crowd { Crowd }
@@ -15,6 +16,29 @@ const signups_a_month = 4.0
 pub const history = 2 * calendar.month
 
 pub type World { dice: Dice, pub readonly crowd: Crowd, pub readonly market: Market }
+  claim lapses_on_time(@market)
+
+// No invitation waits for more than two days, and one that lapsed did so after just that long.
+spec fn lapses_on_time(market: Market) -> Bool {
+  every job in market.jobs {
+    every it in job.invitations {
+      age = market.now - it.sent_at
+      (it.status != :waiting or (age <= 48 and age % calendar.step == 0))
+        and (it.status != :lapsed or it.closed_at == it.sent_at + 48)
+    }
+  }
+}
+
+spec fn is_overdue(it: Invitation, now: Hour) -> Bool {
+  it.status == :waiting and now - it.sent_at >= 48
+}
+
+// Every invitation that has had its two days has been answered, or has lapsed.
+spec fn has_none_overdue(market: Market) -> Bool {
+  every job in market.jobs {
+    every it in job.invitations { not is_overdue(it, market.now) }
+  }
+}
 
 // The world on January 1, with its history behind it.
 pub fn World.new(seed: Int) -> World {
@@ -58,6 +82,7 @@ pub fn talent_is_never_consulted(world: World, other: World, policy: Policy) -> 
 // This is the only part of a step that hidden natures have a say in.
 fn World.let_people_act(edit self) {
   claim never uses Market.invite
+  claim has_none_overdue(@market)
 
   @deliver_work()
   @answer_invitations()
@@ -77,9 +102,33 @@ fn World.deliver_work(edit self) {
 }
 
 fn World.answer_invitations(edit self) {
+  claim has_none_overdue(@market)
+
   inboxes = @market.inboxes()
-  for id in @market.open_jobs() {
-    for it in @market.jobs[id].invitations.filter(it => it.status == :waiting) {
+  open = @market.open_jobs()
+  for at, id in open {
+    invariant @market.now == old @market.now and @market.jobs.size == old @market.jobs.size
+    invariant every other, job in @market.jobs {
+      open[at..].has(other) or every held in job.invitations { not is_overdue(held, @market.now) }
+    }
+
+    waiting = @market.jobs[id].invitations.filter(it => it.status == :waiting)
+    for turn, it in waiting {
+      invariant @market.now == old @market.now and @market.jobs.size == old @market.jobs.size
+      invariant every other, job in @market.jobs {
+        open[at..].has(other) or every held in job.invitations { not is_overdue(held, @market.now) }
+      }
+
+      invariant every held in @market.jobs[id].invitations {
+        if is_overdue(held, @market.now) { waiting[turn..].has(held) }
+      }
+
+      invariant every held in @market.jobs[id].invitations {
+        every listed in waiting {
+          if listed.person() == held.person() { listed.sent_at == held.sent_at }
+        }
+      }
+
       reply = @crowd.reply(id, it, inboxes[it.person()], @market.now) else continue
       @market.hear(id, it.person(), reply)
     }
@@ -87,6 +136,8 @@ fn World.answer_invitations(edit self) {
 }
 
 fn World.decide_jobs(edit self) {
+  claim if has_none_overdue(old @market) { has_none_overdue(@market) }
+
   for id in @market.open_jobs() {
     if clients.choice(@dice, @crowd, @market, id) is some(person) {
       _ = @market.award(id, person)
@@ -98,6 +149,8 @@ fn World.decide_jobs(edit self) {
 
 // Nobody walks out on a job in hand, or on an invitation that's still open.
 fn World.come_and_go(edit self) {
+  claim if has_none_overdue(old @market) { has_none_overdue(@market) }
+
   for id, inbox in @market.inboxes() {
     if inbox > 0 or @market.people[id].jobs_in_hand > 0 { continue }
     reason = @crowd.reason_to_leave(id, @market.people[id], @market.now) else continue
@@ -112,6 +165,8 @@ fn World.come_and_go(edit self) {
 fn World.sign_up(edit self) { @market.join(@crowd.recruit()) }
 
 fn World.post_jobs(edit self) {
+  claim if has_none_overdue(old @market) { has_none_overdue(@market) }
+
   for _ in 0..clients.arrivals(@dice, @market.now) {
     @market.post(clients.brief(@dice, @market.jobs.size, @market.now))
   }

@@ -72,3 +72,19 @@ test "a month under any policy keeps the rules" (seed: u16, policy: Policy) {
 
   if policy.inbox_limit is some(limit) { expect world.market.inboxes().all(held => held <= limit) }
 }
+
+test "an invitation that gets no answer lapses after just two days, in any market" (
+  seed: u16,
+  policy: Policy,
+) {
+  set_time_limit(120s)
+  market = after_days(seed, policy, 10).market
+  sent = market.jobs.flat_map(job => job.invitations)
+  expect sent.any(it => it.status == :lapsed)
+  for it in sent {
+    age = (it.closed_at else market.now) - it.sent_at
+    if it.status == :lapsed { expect age == 48 }
+    if it.status is :waiting | :declined { expect age <= 48 }
+    if it.status == :unneeded { expect age < 48 }
+  }
+}
