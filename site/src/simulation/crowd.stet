@@ -25,6 +25,8 @@ pub type Crowd { dice: Dice, natures: List<Nature> = [] }
 
 pub fn Crowd.new(dice: Dice) -> Crowd { Crowd { dice } }
 
+pub spec fn Crowd.size(self) -> Int { @natures.size }
+
 // Makes up the next person to sign up, and returns the part of them that's public.
 pub fn Crowd.recruit(edit self) -> Profile {
   id = @natures.size
@@ -76,6 +78,14 @@ pub fn Crowd.reason_to_leave(self, id: PersonId, person: Freelancer, now: Hour) 
   if record.proposals_since_win >= nature.tolerance { return :worn_out }
   idle_since = record.last_invited_at else person.joined_at
   if now - idle_since >= nature.patience { :overlooked } else { none }
+}
+
+// A review depends on luck and on the worker's own talent, and on nothing else about anybody.
+pub proof fn only_the_workers_talent_counts(a: Crowd, b: Crowd, id: JobId, worker: PersonId) {
+  require a.dice == b.dice and worker < a.natures.size and worker < b.natures.size
+  require identical(a.natures[worker].talent, b.natures[worker].talent)
+
+  claim a.review(id, worker) == b.review(id, worker)
 }
 
 fn usual_stars(nature: Nature) -> F64 { 2.6 + 2.4 * nature.talent }

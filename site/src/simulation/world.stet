@@ -17,6 +17,8 @@ pub const history = 2 * calendar.month
 
 pub type World { dice: Dice, pub readonly crowd: Crowd, pub readonly market: Market }
   claim lapses_on_time(@market)
+  // Everybody on the books has the nature that was made up for them when they joined.
+  claim @crowd.size() == @market.people.size
 
 // No invitation waits for more than two days, and one that lapsed did so after just that long.
 spec fn lapses_on_time(market: Market) -> Bool {
@@ -56,6 +58,7 @@ pub fn World.advance(edit self, policy: Policy) {
   claim waves.send_due_waves.calls.size == 1
   claim before waves.send_due_waves(_, given) { given == policy }
   claim never uses Market.invite except [waves.send_due_waves]
+  claim never uses Market.deliver except [World.deliver_work]
 
   @let_people_act()
   waves.send_due_waves(edit @market, policy)
@@ -92,6 +95,11 @@ fn World.let_people_act(edit self) {
 }
 
 fn World.deliver_work(edit self) {
+  // A review is of the person who did the work.
+  claim before Market.deliver(books, id, stars) {
+    books.jobs.get(id)?.winner is some(worker) and stars == (old @crowd).review(id, worker)
+  }
+
   for id in 0..@market.jobs.size {
     person = @market.jobs[id].worker() else continue
     hired_at = @market.jobs[id].closed_at else continue

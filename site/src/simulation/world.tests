@@ -88,3 +88,39 @@ test "an invitation that gets no answer lapses after just two days, in any marke
     if it.status == :unneeded { expect age < 48 }
   }
 }
+
+test "every review is of the person who did the work" (seed: u16) {
+  set_time_limit(120s)
+  world = World(seed)
+  reviewed = world.market.jobs.count(job => job.review is not none)
+  expect reviewed > 0
+  for job in world.market.jobs {
+    stars = job.review else continue
+    worker = job.winner else panic("a job that nobody won was reviewed")
+
+    // Luck is worth a star either way, and rounding half a star more.
+    expect (100 * stars - world.crowd.reveal_talent(worker)).abs() <= 150
+  }
+}
+
+test "whatever somebody does about an invitation reaches their own record, in order" (seed: u16) {
+  set_time_limit(120s)
+  var world = World(seed)
+  var heard = world.market.people.map(person => person.record.recent_replies)
+  for _ in 0..40 {
+    (before, inboxes) = (copy world.market, world.market.inboxes())
+    world.advance(Policy { waves: 3 })
+    for id, job in before.jobs {
+      for it in job.invitations.filter(it => it.status == :waiting) {
+        reply = world.crowd.reply(id, it, inboxes[it.person()], before.now) else continue
+        heard[it.person()].push(reply)
+      }
+    }
+
+    heard.grow_by(world.market.people.size - heard.size, [])
+  }
+
+  for id, person in world.market.people {
+    expect person.record.recent_replies == heard[id][max(heard[id].size - 12, 0)..]
+  }
+}
