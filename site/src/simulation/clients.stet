@@ -43,6 +43,9 @@ pub fn duration(dice: Dice, id: JobId) -> Int { (2 + dice.below(5, :duration, id
 
 // A client reads the proposals once a day, and hires the best if it's good enough.
 pub fn choice(dice: Dice, crowd: Crowd, market: Market, id: JobId) -> PersonId? {
+  // The market never has to refuse a client's choice.
+  claim if result is some(person) { market.jobs[id].has(person, :proposed) }
+
   job = market.jobs[id]
   if (market.now - job.brief.posted_at) % calendar.day != 0 { return none }
 

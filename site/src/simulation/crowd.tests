@@ -57,3 +57,20 @@ test "each person leaves when their own tolerance or patience runs out" {
   person.record.note_win()
   expect crowd.reason_to_leave(1, person, 150) is none
 }
+
+// How many of 4,000 invitations get read in one step.
+fn read_in(month: Int, inbox: Int) -> Int {
+  (crowd, now) = (crowd_of([usual]), 720 * month + 6)
+  sent = Invitation { ..invitation_to(0), sent_at: now - 6 }
+  List.filled_by(4000, job => crowd.reply(job, sent, inbox, now)).count(it => it is not none)
+}
+
+test "inboxes are checked half as often in July and August" {
+  month = each(0..12)
+  expect (read_in(month, 1) - if month is 6 | 7 { 1000 } else { 2000 }).abs() < 100
+}
+
+test "a fuller inbox means a slower answer" {
+  inbox = each(1..8)
+  expect read_in(0, inbox + 1) < read_in(0, inbox)
+}

@@ -124,3 +124,53 @@ test "whatever somebody does about an invitation reaches their own record, in or
     expect person.record.recent_replies == heard[id][max(heard[id].size - 12, 0)..]
   }
 }
+
+test "clients leave at the deadline, and work is handed in when it's due" (seed: u16) {
+  set_time_limit(120s)
+  world = after_days(seed, Policy { wave_size: 2 }, 10)
+  for id, job in world.market.jobs {
+    closed_at = job.closed_at else continue
+    if job.winner is none {
+      expect closed_at == job.brief.deadline
+    } else {
+      is_due = closed_at + clients.duration(world.dice, id) < world.market.now
+      expect (job.review is not none) == is_due
+    }
+  }
+}
+
+test "people leave for their own reasons, and never with a job in hand or an open invitation" {
+  var world = World(each(1, 2, 3))
+  while world.market.now < 2 * calendar.month {
+    world.advance(Policy { wave_size: 12 })
+    (before, inboxes) = (copy world.market, world.market.inboxes())
+    var after = copy world
+    after.come_and_go()
+    for id, person in before.people {
+      if not person.is_here() { continue }
+      is_busy = inboxes[id] > 0 or person.jobs_in_hand > 0
+      reason = if is_busy { none } else { world.crowd.reason_to_leave(id, person, before.now) }
+      expect after.market.people[id].departure?.reason == reason
+    }
+  }
+
+  expect departures(world, :worn_out) > 0 and departures(world, :overlooked) > 0
+}
+
+test "three times as many people join in March and April" {
+  month = each(0..12)
+  var joined = 0
+  for seed in 0..200 {
+    dice = Dice { seed }
+    var world = World { dice, crowd: Crowd(dice), market: Market(720 * month) }
+    for _ in 0..120 {
+      world.come_and_go()
+      world.market.tick()
+    }
+
+    joined += world.market.people.size
+  }
+
+  expected = if month is 2 | 3 { 2400 } else { 800 }
+  expect (joined - expected).abs() < expected / 8
+}
