@@ -51,10 +51,19 @@ pub fn Year.is_over(self) -> Bool { @now() >= calendar.year }
 // The months that have had any trade, including the one that's under way.
 pub fn Year.months_begun(self) -> Int { @now().ceil_div(calendar.month) }
 
-pub fn Year.policy(self) -> Policy { @changes.last()?.policy else old_habit }
+pub fn Year.policy(self) -> Policy {
+  claim result == if @changes.last() is some(latest) { latest.policy } else { old_habit }
+
+  @changes.last()?.policy else old_habit
+}
 
 // Several changes with no time between them count as one, or as none if they cancel out.
 pub fn Year.set_policy(edit self, chosen: Policy) {
+  claim if @is_over() { @changes == old @changes } else { @policy() == chosen }
+
+  // What has already happened stays as it was.
+  claim identical(self, Year { ..old self, changes: @changes })
+
   if @is_over() { return }
   if @changes.last()?.at == @now() { _ = @changes.pop() }
   if chosen != @policy() { @changes.push(Change { at: @now(), policy: chosen }) }

@@ -1,4 +1,5 @@
 import ./figures/measure { goals_met }
+import ./rehearsal
 
 const careful = Policy {
   sizing: :learned,
@@ -17,6 +18,47 @@ test "a year that's left alone matches the untouched one, and a change parts the
   year.advance_to(2 * calendar.month)
   expect year.tally(tally.month(0)) == year.untouched_tally(tally.month(0))
   expect year.tally(tally.month(1)) != year.untouched_tally(tally.month(1))
+}
+
+test "whatever the lead does, the twin has the same jobs and people, and keeps the old habit" (
+  seed: Seed,
+  turns: [(u8, Policy); 3],
+) {
+  set_time_limit(120s)
+  var year = Year(seed), yours = World(seed), habit = World(seed)
+  for (hours, chosen) in turns {
+    year.set_policy(chosen)
+    year.advance_to(year.now() + hours)
+    while yours.market.now < year.now() {
+      yours.advance(chosen)
+      habit.advance(Policy {})
+    }
+  }
+
+  expect year.world == yours and year.untouched == habit
+  expect yours.market.jobs.map(job => job.brief) == habit.market.jobs.map(job => job.brief)
+  expect yours.market.people.map(it => (it.profile, it.joined_at))
+    == habit.market.people.map(it => (it.profile, it.joined_at))
+}
+
+test "the early winners are the ten who won most in the two months before January" (seed: Seed) {
+  set_time_limit(120s)
+  var year = Year(seed)
+  year.advance_to(240)
+  market = year.world.market
+  expect market.people[0].joined_at == -60 * 24
+
+  winners = market.jobs.filter(job => (job.closed_at else 0) < 0).filter_map(job => job.winner)
+  most_first = Set.of(winners).keys().sorted_by(id => (-winners.count(it => it == id), id))
+  expect year.early_winners == most_first[..10]
+}
+
+test "a rehearsal comes out just as the real year does under that policy" {
+  set_time_limit(120s)
+  seed = each(1, 2)
+  year =
+    Year.replay(Diary { seed, changes: [Change { at: 0, policy: careful }], now: calendar.year })
+  expect rehearsal.play(seed, careful) == year.tally(tally.whole_year)
 }
 
 test "changes at one moment merge, and vanish if they cancel out" {

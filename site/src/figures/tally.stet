@@ -27,8 +27,27 @@ pub fn month(index: Int) -> Period {
 
 pub fn Period.has(self, hour: Hour?) -> Bool { hour is some(at) and @from <= at < @to }
 
+// A job or a departure is never counted in two months, or in none.
+pub proof fn each_hour_is_in_one_month(hour: i32, index: i16) {
+  claim month(index).has(hour) == (index == Int(hour).floor_div(30 * 24))
+}
+
 pub fn of(market: Market, early_winners: [PersonId], period: Period) -> Tally {
   claim 0 <= result.early_wins <= result.filled <= result.closed
+  claim result.closed == market.jobs.count(job => period.has(job.closed_at))
+  claim result.filled
+    == market.jobs.count(job => period.has(job.closed_at) and job.winner is not none)
+  claim result.early_wins == market.jobs.count(
+    job => period.has(job.closed_at) and job.winner is some(it) and early_winners.has(it)
+  )
+  claim result.unpaid_hours == market.jobs.sum(job => if period.has(job.closed_at) {
+    job.invitations.count(it => it.status == :unpaid) * job.brief.proposal_hours
+  } else {
+    0
+  })
+
+  claim result.worn_out + result.overlooked
+    == market.people.count(person => person.departure is some(gone) and period.has(gone.at))
 
   var sum = Tally {}
   for job in market.jobs {
@@ -57,12 +76,25 @@ pub fn unpaid_hours(job: Job) -> Int { job.count(:unpaid) * job.brief.proposal_h
 
 // The people who have won the most jobs so far. Of two who tie, the first to join counts.
 pub fn top_winners(market: Market) -> List<PersonId> {
+  claim result.size == min(10, market.people.count(person => person.record.wins > 0))
+  claim every id in result {
+    id < market.people.size and market.people[id].record.wins > 0
+  }
+
+  // Nobody who is left out has won more than somebody who is in.
+  claim every other, person in market.people {
+    result.has(other) or every id in result { person.record.wins <= market.people[id].record.wins }
+  }
+
   var ids = List<PersonId>()
   for id, person in market.people {
+    invariant every earlier in 0..id { market.people[earlier].record.wins == 0 or ids.has(earlier) }
+
     if person.record.wins > 0 { ids.push(id) }
   }
 
   ids.sort_by(id => -market.people[id].record.wins)
+  prove every other, person in market.people { person.record.wins == 0 or ids.has(other) }
   ids.truncate(early_winner_count)
   ids
 }
