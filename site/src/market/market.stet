@@ -76,7 +76,7 @@ spec fn sends_and_lapses_none(before: [Job], after: [Job]) -> Bool {
   }
 }
 
-spec fn keeps_closed_jobs(before: [Job], after: [Job]) -> Bool {
+pub spec fn keeps_closed_jobs(before: [Job], after: [Job]) -> Bool {
   before.size <= after.size and every id, job in before {
     if not job.is_open() {
       after[id].winner == job.winner

@@ -3,7 +3,7 @@ import ../console/policy { Policy }
 import ../console/waves
 import ../market/calendar { Hour }
 import ../market/invitation { Invitation }
-import ../market/market { Market }
+import ../market/market { Market, keeps_closed_jobs }
 import ./clients
 import ./crowd { Crowd }
 import ./dice { Dice }
@@ -17,6 +17,8 @@ pub const history = 2 * calendar.month
 
 pub type World { dice: Dice, pub readonly crowd: Crowd, pub readonly market: Market }
   claim lapses_on_time(@market)
+  // No step reopens a job or changes its winner, as it could by putting back a copy of the books.
+  claim every method { keeps_closed_jobs((old self).market.jobs, @market.jobs) }
   // Everybody on the books has the nature that was made up for them when they joined.
   claim @crowd.size() == @market.people.size
 
