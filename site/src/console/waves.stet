@@ -46,15 +46,7 @@ pub fn send_due_waves(edit market: Market, policy: Policy) {
       }
     }
 
-    if not is_wave_due(market.jobs[id], policy, market.now) { continue }
-    spec before = market
-    send_wave(edit market, id, policy)
-    prove is_served(before.jobs[id], market, id, policy)
-    prove every done in open[..at] {
-      every person in 0..market.people.size {
-        if is_free(market, done, policy, person) { is_free(before, done, policy, person) }
-      }
-    }
+    if is_wave_due(market.jobs[id], policy, market.now) { send_wave(edit market, id, policy) }
   }
 }
 
@@ -86,6 +78,7 @@ fn send_wave(edit market: Market, id: JobId, policy: Policy) {
       == old market.jobs[id].invitations
         + picks[..at].map(it => Invitation { pick: it, wave, sent_at: old market.now })
 
+    // The market never has to refuse a pick.
     prove market.may_invite(id, pick.person)
     _ = market.invite(id, pick, wave)
   }

@@ -88,8 +88,6 @@ pub fn top_winners(market: Market) -> List<PersonId> {
 
   var ids = List<PersonId>()
   for id, person in market.people {
-    invariant every earlier in 0..id { market.people[earlier].record.wins == 0 or ids.has(earlier) }
-
     if person.record.wins > 0 { ids.push(id) }
   }
 

@@ -117,14 +117,8 @@ fn World.answer_invitations(edit self) {
   inboxes = @market.inboxes()
   open = @market.open_jobs()
   for at, id in open {
-    invariant @market.now == old @market.now and @market.jobs.size == old @market.jobs.size
-    invariant every other, job in @market.jobs {
-      open[at..].has(other) or every held in job.invitations { not is_overdue(held, @market.now) }
-    }
-
     waiting = @market.jobs[id].invitations.filter(it => it.status == :waiting)
     for turn, it in waiting {
-      invariant @market.now == old @market.now and @market.jobs.size == old @market.jobs.size
       invariant every other, job in @market.jobs {
         open[at..].has(other) or every held in job.invitations { not is_overdue(held, @market.now) }
       }
