@@ -1,4 +1,5 @@
 import ../market/freelancer
+import ../market/samples { ask, post }
 
 fn after_days(seed: Int, policy: Policy, days: Int) -> World {
   var world = World(seed)
@@ -155,6 +156,22 @@ test "people leave for their own reasons, and never with a job in hand or an ope
   }
 
   expect departures(world, :worn_out) > 0 and departures(world, :overlooked) > 0
+}
+
+test "somebody who has run out of patience still finishes the job in hand" {
+  dice = Dice { seed: 1 }
+  var world = World { dice, crowd: Crowd(dice), market: Market(0) }
+  world.sign_up()
+  id = post(edit world.market, world.market.people[0].profile.skills)
+  ask(edit world.market, id, 0)
+  expect world.market.award(id, 0)
+  while world.market.now < calendar.year { world.market.tick() }
+
+  world.come_and_go()
+  expect world.market.people[0].is_here()
+  world.deliver_work()
+  world.come_and_go()
+  expect world.market.people[0].departure?.reason == :overlooked
 }
 
 test "three times as many people join in March and April" {
