@@ -1,5 +1,6 @@
 // What a wave owes to freelancers, in terms of the market's books alone. The claims in waves.stet
-// use these. None of it runs, and it shares no helper or constant with the code that plans a wave.
+// use these. None of it runs. Its limits are written out, and not taken from the code that it
+// judges.
 import ../market/calendar { Hour }
 import ../market/freelancer { Freelancer }
 import ../market/invitation { Invitation, PersonId, Pick }

@@ -58,6 +58,8 @@ pub fn Job.has_invited(self, person: PersonId) -> Bool {
 }
 
 pub fn Job.has(self, person: PersonId, status: Status) -> Bool {
+  claim result == any it in @invitations { it.pick.person == person and it.status == status }
+
   @invitations.any(it => it.person() == person and it.status == status)
 }
 

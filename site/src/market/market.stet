@@ -78,7 +78,7 @@ spec fn sends_and_lapses_none(before: [Job], after: [Job]) -> Bool {
 
 pub spec fn keeps_closed_jobs(before: [Job], after: [Job]) -> Bool {
   before.size <= after.size and every id, job in before {
-    if not job.is_open() {
+    if job.closed_at is not none {
       after[id].winner == job.winner
         and after[id].closed_at == job.closed_at
         and after[id].invitations == job.invitations
@@ -115,6 +115,16 @@ pub fn Market.open_jobs(self) -> List<JobId> {
 }
 
 pub fn Market.may_invite(self, id: JobId, person: PersonId) -> Bool {
+  // Nobody is ruled out for any other reason.
+  claim result
+    == (id < @jobs.size
+      and person < @people.size
+      and @jobs[id].closed_at is none
+      and @people[person].departure is none
+      and @people[person].jobs_in_hand < @people[person].profile.capacity
+      and @people[person].profile.skills.covers(@jobs[id].brief.skills)
+      and every it in @jobs[id].invitations { it.pick.person != person })
+
   job = @jobs.get(id) else return false
   freelancer = @people.get(person) else return false
   job.is_open()

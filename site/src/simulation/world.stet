@@ -19,7 +19,7 @@ pub type World { dice: Dice, pub readonly crowd: Crowd, pub readonly market: Mar
   claim lapses_on_time(@market)
   // No step reopens a job or changes its winner, as it could by putting back a copy of the books.
   claim every method { keeps_closed_jobs((old self).market.jobs, @market.jobs) }
-  // Everybody on the books has the nature that was made up for them when they joined.
+  // There is one hidden nature for each person on the books.
   claim @crowd.size() == @market.people.size
 
 // No invitation waits for more than two days, and one that lapsed did so after just that long.
@@ -46,6 +46,7 @@ spec fn has_none_overdue(market: Market) -> Bool {
 
 // The world on January 1, with its history behind it.
 pub fn World.new(seed: Int) -> World {
+  // The history is all played on the old habit.
   claim before World.advance(_, given) { given == policy.old_habit }
 
   dice = Dice { seed }
@@ -60,6 +61,8 @@ pub fn World.advance(edit self, policy: Policy) {
   claim waves.send_due_waves.calls.size == 1
   claim before waves.send_due_waves(_, given) { given == policy }
   claim never uses Market.invite except [waves.send_due_waves]
+
+  // Every review comes through deliver_work, whose claim says whose talent it's drawn from.
   claim never uses Market.deliver except [World.deliver_work]
 
   @let_people_act()
