@@ -26,27 +26,57 @@ The year is saved in the browser. If two tabs are open, a reload brings back the
 
 ## The rules, and what's proved
 
-`stet prove` shows that these hold for every market and policy.
+`stet prove` shows that these hold for every market and policy. The first three are the brief's.
 
 - **Invitations go only to people with the required skills and free capacity.** Anyone who holds an
   open invitation still has room for the job, and nobody works on more jobs than their capacity.
 - **A job is awarded once, and its other invitations close at that moment.** It goes to someone who
-  sent a proposal, and after that its winner and its invitations never change.
+  sent a proposal, and no later step changes its winner or its invitations. On other jobs, an award
+  closes only the winner's invitations, and only if it takes their last slot.
 - **Rankings use only observed replies and reviews.** Two people with the same replies and reviews
-  get the same score, and candidates are listed in order of score. With the same history, the
-  console sends the same invitations whatever anybody's hidden talent is.
-- The console never plans a wave of more than twelve, and nobody is invited to the same job twice.
+  get the same score. In each step people act first, and then the console has one turn. If two
+  markets' books read the same at that point, they end the step with the same invitations, whatever
+  anybody's hidden talent is. The lead's market runs on her policy, and its twin on the old habit.
+- **A wave that goes out has at most twelve people,** and nobody is invited to the same job twice.
+  It's the size that the policy asks for, unless it runs out of people who are free and under the
+  inbox limit. It goes out when it's due and not before, and waits only if there's nobody to invite.
+- **Nobody is passed over.** A seat by rank goes to the highest score that's left, and the longer
+  wait breaks a tie. A reserved seat goes only to a newcomer, and to the one who has waited longest.
+- **An invitation with no answer lapses after just two days.** A lapse goes on its holder's record,
+  and never raises their reply chance. One that closes sooner leaves their replies as they were.
+- **A rating counts the reviews of that person's own jobs, each once.** A review is drawn from luck
+  and the worker's talent, and nobody else's. Better reviews or more proposals, out of the same
+  number, never lower a score.
+- The counts of jobs closed and filled, early winners' hires, unpaid hours and departures are those
+  of the books, and each hour is in one month. Nobody left off the early winners had won more.
 
-The compiler also refuses any use of `reveal_talent` outside the one chart that shows talent.
+The limits in package.stet make the compiler refuse the ways around these. Only one chart may call
+`reveal_talent`, and nothing outside simulation/ may ask what a person would do or roll the dice.
+Only the console may invite, and only the policy panel and the rehearsal tab may change the policy.
+
+Where the proofs stop:
+
+- Talent does reach the books, through reviews and through whom clients hire. The proof about talent
+  takes whatever people did in a step as observed. A rehearsal plays the real people too, but it's
+  the lead who acts on it.
+- The rules on ranks use the console's own score and reply chance, whose formulas are only tested.
+- They say who may have a reserved seat, but not which seats are reserved.
+- They say nothing of a step that panics. Indexes and sums that aren't proved safe are checked as
+  the page runs, and so are the ranges in a saved year. No rule above rests on such a check.
+- No proof says what the page draws, or that a control sets the policy that it shows.
 
 ## What's only tested
 
-- The formulas for a rating and a reply chance, and that the right replies and reviews reach them.
-- That a wave is the size that the policy asks for, takes people from the top of the list and is
-  sent on time. Likewise the inbox limit, and the share and order of newcomers' seats.
+- The formulas for a score, a rating and a reply chance, and the share of seats that's reserved. The
+  console is compared with a slow one in console/model.tests, on random markets and policies.
+- That what a simulated person does about an invitation is the reply that's recorded, and that over
+  many jobs their reviews come to what their talent deserves.
+- What the help says of the simulated people, and what each season changes.
 - That the simulation behaves as the brief says: small waves lose clients, and large ones waste
   proposals and drive people away.
-- The figures, charts and lists. Page tests read them back, and compare them with sums that are
+- That the twin meets the same jobs and people, that a rehearsal comes out as the real year does,
+  and that the early winners are chosen on January 1.
+- The rates, charts and lists. Page tests read them back, and compare them with sums that are
   worked out separately from the market's history.
 - Saving and replaying a year, the controls, and the fit on a phone.
 - That all four goals can be met in market 1. Another market may be harder, or out of reach.
@@ -60,7 +90,7 @@ The freelancers' and clients' behavior is made up, and isn't fitted to any real 
 - A newcomer has fewer than three reviews. Reserved seats go to whichever has waited longest for an
   invitation, and the same wait breaks a tie in rank. If no newcomer is free, the seat goes by rank.
 - An invitation lapses after two days, which counts against its holder's reply chance. One that
-  closes sooner, because the job did, doesn't.
+  closes sooner, because the job did, doesn't. An answer at exactly two days is in time.
 - The early winners are the ten who won most in the two months before January.
 - A job counts in the month in which it closes. Every month has 30 days.
 
@@ -71,7 +101,7 @@ Everything is in site/src/, and only session.stet, app.stet and views/ have vars
 | Where | What |
 |-|-|
 | market/ | The books: jobs, invitations and observed records, with the rules as claims on their types |
-| console/ | The policy, the ranking and the waves. It's given the books and nothing else |
+| console/ | The policy, the ranking and the waves. It's given the books and nothing else. fairness.stet says what a wave is proved to be |
 | simulation/ | Hidden talent, clients, seasons and dice |
 | figures/ | The sums behind the scoreboard, the charts and the report |
 | year.stet, rehearsal.stet | The year beside its untouched twin, and the years played to compare sizes |
