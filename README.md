@@ -51,8 +51,9 @@ The year is saved in the browser. If two tabs are open, a reload brings back the
   of the books, and each hour is in one month. Nobody left off the early winners had won more.
 
 The limits in package.stet make the compiler refuse the ways around these. Only one chart may call
-`reveal_talent`, and nothing outside simulation/ may ask what a person would do or roll the dice.
-Only the console may invite, and only the policy panel and the rehearsal tab may change the policy.
+`reveal_talent`, and nothing else outside simulation/ may call the crowd, the clients or the dice.
+Only the console may invite. Only session.stet may set the year's policy, and only the policy panel
+and the rehearsal tab may ask it to adopt one.
 
 Where the proofs stop:
 
@@ -61,8 +62,10 @@ Where the proofs stop:
   the lead who acts on it.
 - The rules on ranks use the console's own score and reply chance, whose formulas are only tested.
 - They say who may have a reserved seat, but not which seats are reserved.
-- They say nothing of a step that panics. Indexes and sums that aren't proved safe are checked as
-  the page runs, and so are the ranges in a saved year. No rule above rests on such a check.
+- They take a policy's ranges as given, such as a wave size from 1 to 12. Those are checked at run
+  time, when a control sets one or a save is read.
+- They say nothing of a step that panics. Indexes and sums that aren't proved safe are checked at
+  run time too.
 - No proof says what the page draws, or that a control sets the policy that it shows.
 
 ## What's only tested
