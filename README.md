@@ -22,7 +22,8 @@ what your changes did. P plays or pauses, N goes to the next month, and ? explai
 - **Freelancers** shows who gets the work, and can reveal the talent that the console can't see.
 - **How many is enough?** plays the whole year at twelve sizes of wave, under your policy.
 
-The year is saved in the browser. If two tabs are open, a reload brings back the one that moved last.
+The year is saved in the browser, and every tab shows that same year. A move in one tab stops the
+clock in the others.
 
 ## The rules, and what's proved
 

@@ -10,7 +10,7 @@ limits site
   only site/src/year, site/src/rehearsal may use site/src/simulation/world.stet
   // Only the console invites anyone, and only the lead's own controls set its policy.
   only site/src/console/waves may use site/src/market/market.Market.invite
-  only site/src/session may use site/src/year.Year.set_policy
+  only site/src/session may use site/src/year.Year.set_policy, site/src/year.catch_up
   only site/src/views/policy_panel, site/src/views/rehearsal_tab may use site/src/session.adopt
 
 ui site/

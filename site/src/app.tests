@@ -45,14 +45,14 @@ test "a reload brings back the same day, policy and figures, with the clock stop
   expect tab.value("Inbox limit") == "1" and tab.is_visible("Play")
 }
 
-test "a fresh start is saved too, and a second tab doesn't disturb the first" {
+test "a fresh start is saved too, and the other tabs start over with it" {
   first = open_tab("/")
   first.click("Next month")
   second = open_tab("/")
   expect second.texts(css(".date")) == ["February 1"]
   second.click("Start over")
   second.click("Restart the year")
-  expect first.texts(css(".date")) == ["February 1"]
+  expect first.texts(css(".date")) == ["January 1"]
   first.reload()
   expect first.texts(css(".date")) == ["January 1"]
 }

@@ -11,9 +11,8 @@ pub table Speed | label: Str | pause: Duration | steps: Int {
   fast          | "16×"      | 100ms           | 4
 }
 
-// Only the diary is saved, and the year is played again from it. Each tab keeps its own year, and
-// a reload brings back the one that moved last.
-live saved = storage.slot("offers.diary", Diary {})
+// Only the diary is saved, and the year is played again from it.
+live saved = storage.slot("offers.diary", Diary {}, on.outside_change: follow_other_tab())
 
 pub var current = Year.replay(@saved.value)
 pub var is_playing = false
@@ -50,6 +49,21 @@ fn advance_to(hour: Int) {
 }
 
 fn save() { @saved.set(@current.diary()) }
+
+// Every tab shows the one year, so that none can save an old copy over it. The tab that moved last
+// has the clock. A save that's been erased or damaged is no reason to give up the year on screen.
+fn follow_other_tab() {
+  diary = @saved.found else return
+  @is_playing = false
+
+  // Playing the year again from its start would be too slow to keep up with a running clock.
+  if @current.leads_to(diary) {
+    year.catch_up(edit @current, diary)
+  } else {
+    @current = Year.replay(diary)
+    @attempt += 1
+  }
+}
 
 pub fn toggle_play() { @is_playing = not @is_playing and not @is_over }
 

@@ -55,3 +55,45 @@ test "any two moves, one in each of two tabs, make the year that they would in o
     }
   }
 }
+
+test "when two tabs are set playing, the later one has the clock, and the other keeps up" {
+  (first, second) = (open_tab("/"), open_tab("/"))
+  first.click("Start the year")
+  wait(1700ms)
+  second.type("Inbox limit", "2")
+  second.click("Play")
+  wait(3300ms)
+  expect first.is_visible("Play") and second.is_visible("Pause")
+  expect first.texts(css(".date")) == ["January 4"] and year_in(first) == year_in(second)
+}
+
+test "a job's story stays open as another tab moves on, and closes if that starts over" {
+  (reader, mover) = (open_tab("/"), open_tab("/"))
+  mover.click("Next month")
+  reader.click(css("li:first-child > .job-row"))
+  mover.click("Next month")
+  expect reader.is_visible("All jobs")
+  make(:start_over(1), mover)
+  expect reader.is_visible("Latest jobs") and year_in(reader) == year_in(mover)
+}
+
+test "a save that's damaged from outside doesn't take the year off the screen" {
+  tab = open_tab("/")
+  tab.click("Next month")
+  tab.store(:local, "offers.diary", "nonsense")
+  tab.click("Next month")
+  tab.reload()
+  expect tab.texts(css(".date")) == ["March 1"]
+}
+
+test "months that couldn't be saved aren't undone by the older save" {
+  tab = open_tab("/")
+  tab.click("Next month")
+  tab.set_storage_full(true)
+  tab.click("Next month")
+  tab.hide()
+  wait(1m)
+  tab.show()
+  tab.click("Next month")
+  expect tab.texts(css(".date")) == ["April 1"]
+}

@@ -32,14 +32,28 @@ pub fn Year.new(seed: Seed) -> Year {
 
 pub fn Year.replay(diary: Diary) -> Year {
   var year = Year(diary.seed)
-  for change in diary.changes {
-    if change.at > diary.now { break }
+  catch_up(edit year, diary)
+  year
+}
+
+// Whether the diary tells of this same year, at this moment or a later one.
+pub fn Year.leads_to(self, diary: Diary) -> Bool {
+  now = @now()
+  diary.seed == @seed
+    and diary.now >= now
+    and diary.changes.filter(it => it.at < now) == @changes.filter(it => it.at < now)
+}
+
+// Plays the rest of a diary that the year leads to.
+pub fn catch_up(edit year: Year, diary: Diary) {
+  start = year.now()
+  year.set_policy(diary.changes.last_where(it => it.at <= start)?.policy else old_habit)
+  for change in diary.changes.filter(it => start < it.at <= diary.now) {
     year.advance_to(change.at)
     year.set_policy(change.policy)
   }
 
   year.advance_to(diary.now)
-  year
 }
 
 pub fn Year.diary(self) -> Diary { Diary { seed: @seed, changes: @changes, now: @now() } }

@@ -1,5 +1,8 @@
+import ./console/preset { Preset }
 import ./figures/measure { goals_met }
 import ./rehearsal
+
+type Steps = Int where 0 <= it <= 2
 
 const careful = Policy {
   sizing: :learned,
@@ -90,6 +93,28 @@ test "a diary plays back the very same year" (seed: Seed, turns: [(u8, Policy); 
   }
 
   expect Year.replay(json.decode<Diary>(json.encode(year.diary()))) == year
+}
+
+test "a year that catches up with a diary is the one that the diary plays back" (
+  seed: Seed,
+  turns: [(Bool, Steps, Preset); 5],
+) {
+  set_time_limit(120s)
+  var yours = Year(seed)
+  var theirs = copy yours
+  for (is_yours, steps, preset) in turns {
+    edit moved = if is_yours { yours } else { theirs }
+    moved.advance_to(moved.now() + steps * calendar.step)
+    moved.set_policy(preset.settings())
+
+    var follower = copy yours
+    if follower.leads_to(theirs.diary()) {
+      catch_up(edit follower, theirs.diary())
+      expect follower == theirs
+    }
+  }
+
+  expect Year(seed).leads_to(theirs.diary()) and theirs.leads_to(theirs.diary())
 }
 
 test "the year stops at its end, and then takes no changes" {
