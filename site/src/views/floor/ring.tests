@@ -38,3 +38,14 @@ test "an open job shows its count of proposals, and a click on it tells its stor
   tab.click(css(".job:nth-child(1 of .job)"))
   expect tab.texts(css(".story h2")) == [open[0].brief.title]
 }
+
+test "on a busy day, no job is hidden under another" {
+  tab = open_tab("/")
+  tab.store(:local, "offers.diary", `{"seed":1,"now":1710}`)
+  tab.reload()
+  places = List.filled_by(
+    tab.count(css(".job-row")),
+    at => tab.attribute(css(".job:nth-child({at + 1} of .job)"), "transform"),
+  )
+  expect Set.of(places).size == places.size
+}
