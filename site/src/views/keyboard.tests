@@ -1,4 +1,4 @@
-import test_tabs { css, open_tab, role, wait }
+import test_tabs { BrowserTab, css, open_tab, role, wait }
 import ./expected { figures, market_on }
 
 with test_tabs
@@ -12,4 +12,36 @@ test "a month's figure can be read from its chart with the keyboard" {
   wait(1s)
   filled = figures(market_on(60), 30, 60)[0]
   expect tab.texts(role(:tooltip)) == ["February: {filled}, old habit {filled}"]
+}
+
+// A job's tip is in its story too, and a bar's is in the table of freelancers.
+const tipped = "[data-tip]:not(.job, .bar)"
+
+// Tabs once round the page, and goes along each picture with the right arrow.
+fn tips_reached(tab: BrowserTab) -> List<Text> {
+  var tips = List<Text>()
+  tab.focus("Next month")
+  loop {
+    tab.press("tab")
+    if tab.is_focused("Next month") { return tips }
+    for step in 0..=tab.count(css(":not([role=tabpanel]):focus {tipped}")) {
+      if step > 0 { tab.press("right") }
+      if tab.count(css("{tipped}:focus")) == 1 {
+        tips.push(tab.attribute(css(":focus"), "data-tip") else panic("it has a tip"))
+      }
+    }
+  }
+}
+
+test "the keyboard reaches every tip that the mouse does" {
+  set_time_limit(180s)
+  tab = open_tab("/")
+  tab.click("Next month")
+  tab.click(each("Floor", "Months", "Freelancers", "How many is enough?"))
+  wait(1s)
+  tips = tips_reached(tab)
+  expect tips.size == tab.count(css(tipped))
+  for tip in tips {
+    expect tips.count(it => it == tip) == tab.count(css(`[data-tip="` + tip + `"]`))
+  }
 }
