@@ -15,6 +15,7 @@ been tried only in Chromium. SPEC.md is its brief.
 Press **Start the year**, change the policy as the months pass, and try to meet all four goals. A
 copy of the market keeps the old habit, with the same jobs, people and luck, so you can always see
 what your changes did. P plays or pauses, N goes to the next month, and ? explains the model.
+In a chart, the ring or the bar of seasons, the left and right arrows show each mark's tip.
 
 - **Floor** draws each invitation as a thread from a job to a freelancer. Choose a job to see whom
   each wave invited, what the console expected, and what came of it.

@@ -32,5 +32,8 @@ pub view Help(children: view(), on.close) {
     </p>
     <h3>"Keys"</h3>
     children()
+    <p>
+      "Tab to a chart, the ring or the seasons, and the left and right arrows show each mark's tip."
+    </p>
   </dialog.Dialog>
 }

@@ -45,3 +45,20 @@ test "the keyboard reaches every tip that the mouse does" {
     expect tips.count(it => it == tip) == tab.count(css(`[data-tip="` + tip + `"]`))
   }
 }
+
+test "the arrows go clockwise round the ring, and light each person's threads" {
+  tab = open_tab("/")
+  market = market_on(0)
+  tab.focus(css(".picture svg"))
+
+  // Every fifth person to join sits in the first sector.
+  for id in [0, 5, 10] {
+    tab.press("right")
+    expect tab.name_of(css(":focus")).starts_with(market.people[id].profile.name)
+    expect tab.count(css(".thread:is(.waiting, .proposed):not(.dimmed)"))
+      == market.jobs.count(job => job.has(id, :waiting) or job.has(id, :proposed))
+  }
+
+  tab.press("tab")
+  expect tab.count(css(".thread.dimmed")) == 0
+}

@@ -3,6 +3,7 @@ import icons { Icon }
 import ../market/calendar
 import ../session { Speed }
 import ../simulation/season { season_of }
+import ./marks
 import ./start_over { StartOver }
 import ./year_report { YearReport }
 
@@ -29,10 +30,15 @@ view Timeline() {
         <span class="season">"{@season_now.label}. {@season_now.note}"</span>
       }
     </p>
-    <ol aria-hidden="true">
+    <ol aria-label="Seasons" tabindex="0" on.keydown={marks.walk(event, ".timeline li")}>
       for month in 0..calendar.months_a_year {
         passed = (session.now - month * calendar.month).clamp(0, calendar.month)
-        <li class="season-{season_of(month).name}" data-tip={season_of(month).label}>
+        <li
+          class="season-{season_of(month).name}"
+          data-tip={season_of(month).label}
+          data-place={month}
+          tabindex="-1"
+        >
           <div class="track">
             <div style.width="{100.0 * F64(passed) / F64(calendar.month)}%"></div>
           </div>

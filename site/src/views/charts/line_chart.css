@@ -7,6 +7,7 @@ polyline.habit { stroke-width: 1.5; stroke-dasharray: 5 4; }
 .column { position: relative; flex: 1; }
 .column.marked { background: color-mix(in oklab, var(--primary) 10%, transparent); }
 .column:hover { background: color-mix(in oklab, var(--foreground) 7%, transparent); }
+.column:focus-visible { outline: 2px solid var(--primary); }
 .column span { top: calc(100% + 0.3rem); left: 50%; translate: -50% 0; }
 i { position: absolute; left: 50%; width: 7px; height: 7px; border-radius: 50%; background: var(--tone); translate: -50% 50%; }
 i.habit { width: 4px; height: 4px; }

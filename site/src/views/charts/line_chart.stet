@@ -1,6 +1,7 @@
 // One measure along a row of columns, such as months. The lines stretch to any width, so the
 // words and dots are HTML on top of them.
 import ../../figures/measure { Measure }
+import ../marks
 import ./scale { Scale }
 
 // `habit` is the value to compare with. A marked column is shaded.
@@ -17,7 +18,13 @@ pub view LineChart(measure: Measure, columns: [Column], note: Str) {
 
   <figure class="chart panel" id="chart-{measure.name}">
     <figcaption><h3>{measure.label}</h3><small>{note}</small></figcaption>
-    <div class="plot">
+    <div
+      class="plot"
+      role="group"
+      aria-label="{measure.label}, {note}"
+      tabindex="0"
+      on.keydown={marks.walk(event, "#chart-{measure.name} .column")}
+    >
       for tick in @axis.ticks() {
         <div class="tick" style.bottom="{@axis.percent(tick)}%">
           <span>{measure.brief(tick)}</span>
@@ -36,6 +43,8 @@ pub view LineChart(measure: Measure, columns: [Column], note: Str) {
           role="img"
           aria-label={words}
           data-tip={words}
+          data-place={at}
+          tabindex="-1"
         >
           if column.habit is some(habit) {
             <i class="habit" style.bottom="{@axis.percent(habit)}%"></i>

@@ -1,4 +1,6 @@
 svg { display: block; width: 100%; height: 100%; }
+/* Chromium outlines an SVG element even when it was the mouse that gave it the focus. */
+svg:focus:not(:focus-visible), .seat:focus:not(:focus-visible) { outline: none; }
 text { fill: var(--muted-foreground); text-anchor: middle; pointer-events: none; }
 .skill { font-size: 11px; font-weight: 600; letter-spacing: 0.1em; text-transform: uppercase; }
 .count, .caption { stroke: var(--stage); stroke-width: 5; stroke-linejoin: round; paint-order: stroke; }

@@ -5,6 +5,7 @@ import ../../market/invitation { Invitation, PersonId }
 import ../../market/job { Job, JobId }
 import ../../market/skill { Skill }
 import ../../session
+import ../marks
 import ./layout { Point, Stand, polar, ring_radius }
 
 // The bar outside a seat is this long for each recent hire, up to its limit.
@@ -24,8 +25,10 @@ pub view Ring(stands: [Stand], spotlit: JobId?, on.choose: JobId) {
 
   <svg
     viewBox="-330 -305 660 595"
-    role="img"
+    role="group"
     aria-label="Open jobs, and the freelancers that they have invited"
+    tabindex="0"
+    on.keydown={marks.walk(event, ".seat")}
   >
     for skill in Skill.all { <Sector skill={skill}/> }
     for stand in stands {
@@ -58,8 +61,8 @@ pub view Ring(stands: [Stand], spotlit: JobId?, on.choose: JobId) {
         angle={@seats[id]}
         inbox={@inboxes[id]}
         hires={@hires[id]}
-        on.pointerenter={@pointed_at = id}
-        on.pointerleave={@pointed_at = none}
+        on.enter={@pointed_at = id}
+        on.leave={@pointed_at = none}
       />
     }
   </svg>
@@ -126,19 +129,26 @@ view Seat(
   angle: F64,
   inbox: Int,
   hires: Int,
-  on.pointerenter,
-  on.pointerleave,
+  on.enter,
+  on.leave,
 ) {
   standing = roster.standing(id, person, session.early_winners)
+  words = describe(person, inbox, hires)
 
   <g
     class="seat {standing.name}"
     class.gone={not person.is_here()}
     class.full={not person.is_available()}
     transform="rotate({angle}) translate(0 {-ring_radius})"
-    data-tip={describe(person, inbox, hires)}
-    on.pointerenter={on.pointerenter()}
-    on.pointerleave={on.pointerleave()}
+    role="img"
+    aria-label={words}
+    data-tip={words}
+    data-place={(10.0 * angle).to_int() else panic("an angle is finite")}
+    tabindex="-1"
+    on.pointerenter={on.enter()}
+    on.pointerleave={on.leave()}
+    on.focus={on.enter()}
+    on.blur={on.leave()}
   >
     <rect class="reach" x="-5" y="-30" width="10" height="42"/>
     if inbox > 0 { <circle class="halo" r={4.0 + 2.0 * F64(inbox)}/> }

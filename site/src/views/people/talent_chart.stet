@@ -2,6 +2,7 @@
 import ../../figures/people { Person, stars_text }
 import ../../session
 import ../charts/scale { Scale }
+import ../marks
 
 const stars_axis = Scale { bottom: 250, top: 500, step: 50 }
 
@@ -24,7 +25,13 @@ pub view TalentChart(everyone: [Person]) {
         <input type="checkbox" role="switch" checked={edit @is_revealed}/>"Reveal hidden talent"
       </label>
     </figcaption>
-    <div class="plot">
+    <div
+      class="plot"
+      role="group"
+      aria-label="Hires by stars"
+      tabindex="0"
+      on.keydown={marks.walk(event, "#talent .point")}
+    >
       for tick in @axis.ticks() {
         <div class="tick" style.bottom="{@axis.percent(tick)}%"><span>"{tick}"</span></div>
       }
@@ -33,12 +40,18 @@ pub view TalentChart(everyone: [Person]) {
       }
       for person in everyone.sorted_by(it => it.id) {
         stars = if @is_revealed { talent(person) } else { person.rating }
+        words =
+          "{person.name}: {stars_text(stars)} stars, {person.hires.with_noun("hire", "hires")}"
         <i
           class="point {person.standing.name}"
           class.gone={not person.is_here}
           style.left="{stars_axis.percent(max(stars, stars_axis.bottom))}%"
           style.bottom="{@axis.percent(person.hires)}%"
-          data-tip="{person.name}: {stars_text(stars)} stars, {person.hires.with_noun("hire", "hires")}"
+          role="img"
+          aria-label={words}
+          data-tip={words}
+          data-place={stars}
+          tabindex="-1"
         ></i>
       }
     </div>
