@@ -116,3 +116,11 @@ test "on a phone, every tab fits and the policy opens in a sheet" {
 
   expect tab.has_text(css(".changes"), "Up to 2 waves of 12 people")
 }
+
+test "holding N down moves on by one month" {
+  tab = open_tab("/")
+  tab.key_down("n")
+  for _ in 0..3 { tab.key_repeat("n") }
+  tab.key_up("n")
+  expect tab.texts(css(".date")) == ["February 1"]
+}
