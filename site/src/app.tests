@@ -124,3 +124,13 @@ test "holding N down moves on by one month" {
   tab.key_up("n")
   expect tab.texts(css(".date")) == ["February 1"]
 }
+
+test "holding any shortcut down does what one press does" {
+  key = commands[each(0..commands.size)].keys
+  (held, tapped) = (open_tab("/"), open_tab("/", browser: "other"))
+  tapped.press(key)
+  held.key_down(key)
+  held.key_repeat(key)
+  held.key_up(key)
+  expect held.screen() == tapped.screen()
+}
