@@ -44,7 +44,10 @@ fn show_help() {
 }
 
 view Page() {
-  <div class="console" on.keydown={if @listener.press(event, commands) is some(id) { run(id) }}>
+  <div
+    class="console"
+    on.keydown={if @listener.press(event, commands) is some(id) and not event.repeat { run(id) }}
+  >
     <TopBar on.help={show_help()}/>
     <PolicyPanel/>
     <main>
