@@ -1,4 +1,4 @@
-import test_tabs { css, open_tab }
+import test_tabs { css, open_tab, wait }
 import ../../simulation/world { World }
 import ../expected { market_on }
 import ../../console/policy
@@ -86,4 +86,13 @@ test "talent shows only when it's revealed, and looking changes nothing" {
     "{gifted.size} people deserve 4.20 stars or more. "
       + "Of those, {gifted.count(it => hires[it] == 0)} got no work and {left} left.",
   ]
+}
+
+test "a search for a rating finds the person who has it" {
+  tab = open_tab("/")
+  tab.click("Freelancers")
+  row = tab.texts(css("tbody tr:first-child > *"))
+  tab.type("Search", row[6])
+  wait(1s)
+  expect tab.texts(css("tbody tr > :first-child")).has(row[0])
 }
