@@ -96,3 +96,15 @@ test "a search for a rating finds the person who has it" {
   wait(1s)
   expect tab.texts(css("tbody tr > :first-child")).has(row[0])
 }
+
+test "a search for what any cell shows finds that cell's row" {
+  set_time_limit(120s)
+  tab = open_tab("/")
+  tab.click("Freelancers")
+  row = tab.texts(css("tbody tr:nth-child({each(1, 12, 25)}) > *"))
+  for shown in row {
+    tab.type("Search", "{row[0]} {shown}")
+    wait(1s)
+    expect (shown, tab.texts(css("tbody tr > *"))) == (shown, row)
+  }
+}
