@@ -20,9 +20,15 @@ pub data Person {
   reviews: Int,
   hires: Int,
   unpaid_hours: Int,
+  written: Written,
 }
 
+// The numbers that are written with a unit or a point. The table sorts by the number, but has to
+// search what it shows.
+pub data Written { chance: Text, rating: Text, unpaid_hours: Text }
+
 pub Person is Fields
+pub Written is Fields
 
 // The most hired come first.
 pub fn of(market: Market, early_winners: [PersonId], period: Period) -> List<Person> {
@@ -30,6 +36,7 @@ pub fn of(market: Market, early_winners: [PersonId], period: Period) -> List<Per
     (market.inboxes(), roster.hires(market, period), unpaid_hours(market, period))
   var lines = List<Person>()
   for id, it in market.people {
+    (chance, rating) = (ranking.reply_chance(it.record), ranking.rating(it.record))
     lines.push(Person {
       id,
       name: it.profile.name,
@@ -42,11 +49,16 @@ pub fn of(market: Market, early_winners: [PersonId], period: Period) -> List<Per
       },
       is_here: it.is_here(),
       inbox: inboxes[id],
-      chance: ranking.reply_chance(it.record),
-      rating: ranking.rating(it.record),
+      chance,
+      rating,
       reviews: it.record.reviews,
       hires: hires[id],
       unpaid_hours: unpaid[id],
+      written: Written {
+        chance: "{chance}%",
+        rating: stars_text(rating),
+        unpaid_hours: "{unpaid[id]} h",
+      },
     })
   }
 

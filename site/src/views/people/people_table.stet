@@ -12,11 +12,11 @@ pub view PeopleTable(everyone: List<Person>) {
     })),
     column("status", "Booked"),
     column("inbox", "Inbox"),
-    column("chance", "Reply chance"),
-    column("rating", "Rating"),
+    column("chance", "Reply chance", also_shows: ["written.chance"]),
+    column("rating", "Rating", also_shows: ["written.rating"]),
     column("reviews", "Reviews"),
     column("hires", "Hires"),
-    column("unpaid_hours", "Unpaid"),
+    column("unpaid_hours", "Unpaid", also_shows: ["written.unpaid_hours"]),
   ]
   live table = data_table.table(everyone, person => "{person.id}", @columns)
 
@@ -25,9 +25,9 @@ pub view PeopleTable(everyone: List<Person>) {
       view cell(person, field) {
         match field {
           "standing" => <span class="standing {person.standing.name}">{person.standing.label}</span>
-          "chance" => "{person.chance}%"
-          "rating" => "{people.stars_text(person.rating)}"
-          "unpaid_hours" => "{person.unpaid_hours} h"
+          "chance" => "{person.written.chance}"
+          "rating" => "{person.written.rating}"
+          "unpaid_hours" => "{person.written.unpaid_hours}"
           else => "{@table.cell_text(person, field)}"
         }
       }
