@@ -108,3 +108,19 @@ test "a search for what any cell shows finds that cell's row" {
     expect (shown, tab.texts(css("tbody tr > *"))) == (shown, row)
   }
 }
+
+test "a very low rating is drawn at its own place on the axis" {
+  set_time_limit(120s)
+  tab = open_tab("/")
+  chosen = `{"wave_size":2,"waves":4,"reply_weight":100,"newcomer_share":50,"inbox_limit":1}`
+  tab.store(
+    :local,
+    "offers.diary",
+    `{"seed":3516,"now":8634,"changes":[{"at":0,"policy":` + chosen + "}]}",
+  )
+  tab.reload()
+  tab.click("Freelancers")
+  expect tab.texts(css("#talent .stars")) == ["2 ★", "3 ★", "4 ★", "5 ★"]
+  expect tab.attribute(css(".point[data-tip*=' 2.27 stars']"), "style")?.contains("left: 9%;")
+    == true
+}
