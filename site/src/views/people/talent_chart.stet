@@ -4,7 +4,12 @@ import ../../session
 import ../charts/scale { Scale }
 import ../marks
 
-const stars_axis = Scale { bottom: 250, top: 500, step: 50 }
+fn axis_holding(stars: [Int]) -> Scale {
+  // Everybody has a place of their own on the axis.
+  claim every it in stars { result.bottom <= it <= result.top }
+
+  Scale { bottom: 250, top: 500, step: 50 }
+}
 
 // People at least this good, in hundredths of a star, count as talented.
 const talented = 420
@@ -15,6 +20,11 @@ pub view TalentChart(everyone: [Person]) {
   var is_revealed = false
   live axis = Scale.holding(0, everyone.first()?.hires else 0)
   live gifted = everyone.filter(it => talent(it) >= talented)
+  live stars_axis = axis_holding(everyone.map(it => stars_of(it)))
+
+  fn stars_of(person: Person) -> Int {
+    if @is_revealed { talent(person) } else { person.rating }
+  }
 
   <figure class="chart panel" id="talent">
     <figcaption>
@@ -35,17 +45,17 @@ pub view TalentChart(everyone: [Person]) {
       for tick in @axis.ticks() {
         <div class="tick" style.bottom="{@axis.percent(tick)}%"><span>"{tick}"</span></div>
       }
-      for tick in stars_axis.ticks() {
-        <span class="stars" style.left="{stars_axis.percent(tick)}%">"{F64(tick) / 100.0} ★"</span>
+      for tick in @stars_axis.ticks() {
+        <span class="stars" style.left="{@stars_axis.percent(tick)}%">"{F64(tick) / 100.0} ★"</span>
       }
       for person in everyone.sorted_by(it => it.id) {
-        stars = if @is_revealed { talent(person) } else { person.rating }
+        stars = stars_of(person)
         words =
           "{person.name}: {stars_text(stars)} stars, {person.hires.with_noun("hire", "hires")}"
         <i
           class="point {person.standing.name}"
           class.gone={not person.is_here}
-          style.left="{stars_axis.percent(max(stars, stars_axis.bottom))}%"
+          style.left="{@stars_axis.percent(max(stars, @stars_axis.bottom))}%"
           style.bottom="{@axis.percent(person.hires)}%"
           role="img"
           aria-label={words}
