@@ -4,11 +4,12 @@ import ../../session
 import ../charts/scale { Scale }
 import ../marks
 
+// It runs from 2.5 to 5 stars, unless somebody is outside that.
 fn axis_holding(stars: [Int]) -> Scale {
   // Everybody has a place of their own on the axis.
   claim every it in stars { result.bottom <= it <= result.top }
 
-  Scale { bottom: 250, top: 500, step: 50 }
+  Scale.holding(min(stars.min() else 250, 250), max(stars.max() else 500, 500))
 }
 
 // People at least this good, in hundredths of a star, count as talented.
@@ -55,7 +56,7 @@ pub view TalentChart(everyone: [Person]) {
         <i
           class="point {person.standing.name}"
           class.gone={not person.is_here}
-          style.left="{@stars_axis.percent(max(stars, @stars_axis.bottom))}%"
+          style.left="{@stars_axis.percent(stars)}%"
           style.bottom="{@axis.percent(person.hires)}%"
           role="img"
           aria-label={words}
