@@ -41,6 +41,8 @@ pub type Market {
         == @jobs.sum(job => if job.winner == id { job.review else 0 } else { 0 })
       and person.record.wins == @jobs.count(job => job.winner == id)
   }
+  // Skills and capacity are what each person said, and a job needs what its client asked for.
+  claim every method { keeps_profiles_and_briefs(old self, self) }
   // Only an answer or a lapse counts toward a reply chance. An invitation that closes sooner
   // doesn't.
   claim every method except [hear] { keeps_replies((old self).people, @people) }
@@ -51,6 +53,13 @@ pub type Market {
   claim every method except [tick] { @now == old @now }
   // A job is awarded once. After it has closed, its winner and its invitations never change.
   claim every method { keeps_closed_jobs((old self).jobs, @jobs) }
+
+spec fn keeps_profiles_and_briefs(before: Market, after: Market) -> Bool {
+  before.people.size <= after.people.size
+    and before.jobs.size <= after.jobs.size
+    and (every id, person in before.people { after.people[id].profile == person.profile })
+    and every id, job in before.jobs { after.jobs[id].brief == job.brief }
+}
 
 spec fn keeps_replies(before: [Freelancer], after: [Freelancer]) -> Bool {
   before.size <= after.size and every id, person in after {
