@@ -81,6 +81,11 @@ pub fn top_winners(market: Market) -> List<PersonId> {
     id < market.people.size and market.people[id].record.wins > 0
   }
 
+  // They're all different people.
+  claim every later in 0..result.size {
+    every earlier in 0..later { result[earlier] != result[later] }
+  }
+
   // Nobody who is left out has won more than somebody who is in.
   claim every other, person in market.people {
     result.has(other) or every id in result { person.record.wins <= market.people[id].record.wins }
