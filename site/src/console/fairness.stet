@@ -15,6 +15,7 @@ pub spec fn is_fair_wave(market: Market, id: JobId, policy: Policy, picks: [Pick
     and seats_free_people(market, id, policy, picks)
     and is_right_size(market, id, policy, picks)
     and passes_nobody_over(market, id, policy, picks)
+    and keeps_newcomers_seats(market, id, policy, picks)
     and every pick in picks { pick.seat == :ranked or is_new(market.people[pick.person]) }
 }
 
@@ -88,6 +89,23 @@ spec fn passes_nobody_over(market: Market, id: JobId, policy: Policy, picks: [Pi
         }
       }
     }
+  }
+}
+
+// It's the newcomers' turn whenever one more seat takes their share past a whole number.
+pub spec fn is_newcomers_turn(seats_before: Int, policy: Policy) -> Bool {
+  (seats_before + 1) * policy.newcomer_share / 100 > seats_before * policy.newcomer_share / 100
+}
+
+// A seat is reserved just when it's the newcomers' turn and one of them is free. The turns are
+// counted over every invitation that has ever gone out.
+spec fn keeps_newcomers_seats(market: Market, id: JobId, policy: Policy, picks: [Pick]) -> Bool {
+  sent = market.jobs.sum(job => job.invitations.size)
+  every at, pick in picks {
+    (pick.seat == :reserved)
+      == (is_newcomers_turn(sent + at, policy) and any person, other in market.people {
+        is_new(other) and is_left_out(market, id, policy, picks[..at], person)
+      })
   }
 }
 

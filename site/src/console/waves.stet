@@ -188,6 +188,8 @@ fn fill_seats(ranked: [Candidate], policy: Policy, seats_taken: Int) -> List<Pic
     any it in ranked { deserves(it, pick, ranked, result[..at]) }
   }
 
+  claim keeps_turns(result, ranked, policy, seats_taken)
+
   var queue: List<Candidate> = copy ranked, picks = List<Pick>()
   while not queue.is_empty() and not is_enough(picks, policy) {
     invariant every it in queue { ranked.has(it) and not is_seated(picks, it) }
@@ -196,6 +198,8 @@ fn fill_seats(ranked: [Candidate], policy: Policy, seats_taken: Int) -> List<Pic
     invariant every at, pick in picks {
       any it in ranked { deserves(it, pick, ranked, picks[..at]) }
     }
+
+    invariant keeps_turns(picks, ranked, policy, seats_taken)
 
     is_kept = is_reserved(seats_taken + picks.size, policy.newcomer_share)
     newcomer = if is_kept { next_newcomer(queue) } else { none }
@@ -209,6 +213,14 @@ fn fill_seats(ranked: [Candidate], policy: Policy, seats_taken: Int) -> List<Pic
 
 spec fn is_seated(picks: [Pick], it: Candidate) -> Bool {
   any pick in picks { pick.person == it.person }
+}
+
+spec fn keeps_turns(picks: [Pick], ranked: [Candidate], policy: Policy, seats_taken: Int) -> Bool {
+  every at, pick in picks {
+    (pick.seat == :reserved)
+      == (fairness.is_newcomers_turn(seats_taken + at, policy)
+        and any it in ranked { it.is_newcomer and not is_seated(picks[..at], it) })
+  }
 }
 
 // The pick is this candidate's, and nobody who was still without a seat had a better right to it.

@@ -41,6 +41,8 @@ pub type Market {
         == @jobs.sum(job => if job.winner == id { job.review else 0 } else { 0 })
       and person.record.wins == @jobs.count(job => job.winner == id)
   }
+  // The records count every invitation that has gone out.
+  claim @people.sum(person => person.record.invitations) == @jobs.sum(job => job.invitations.size)
   // Skills and capacity are what each person said, and a job needs what its client asked for.
   claim every method { keeps_profiles_and_briefs(old self, self) }
   // Only an answer or a lapse counts toward a reply chance. An invitation that closes sooner
