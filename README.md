@@ -10,6 +10,24 @@ quit. Meanwhile the favorites are swamped, and newcomers never get a chance.
 It's a web page with no server, written in Stet. Stet's pages are experimental, and this one has
 been tried only in Chromium. SPEC.md is its brief.
 
+## Questions for the owner
+
+The brief doesn't settle these, so each stands as it was built.
+
+1. **Should "proposals expected" allow for jobs that close early?** An invitation that closes before
+   an answer isn't held against anyone, so the console expects more than arrives. Under the old
+   habit it expects a proposal from 45% of invitations, and gets one from 33%. Counting those
+   invitations would close the gap, but would mark people down for a quick client.
+2. **Should large waves always mean more departures?** They wear more people out, but with no seats
+   for newcomers they also overlook fewer, and the total falls. In market 1, waves of one lose 101
+   people and waves of twelve lose 56. The two reasons could be charted apart.
+3. **Should every market be winnable?** Of 144 fixed policies, none met all four goals in markets
+   14, 18, 20 or 21. One did in each of the other markets up to 30. The goals could be set by market.
+4. **Should a rehearsal know the future?** It plays this market's real jobs, people and luck, hidden
+   talent included, so it gives away the year's result. It could play another market's.
+5. **Should a saved year outlast a change to the simulation?** Only the lead's moves are saved, so
+   after such a change they replay to different figures, with no notice.
+
 ## Using it
 
 Press **Start the year**, change the policy as the months pass, and try to meet all four goals. A
@@ -32,6 +50,7 @@ clock in the others.
 
 - **Invitations go only to people with the required skills and free capacity.** Anyone who holds an
   open invitation still has room for the job, and nobody works on more jobs than their capacity.
+  Nothing changes a person's skills or capacity, or what a job needs.
 - **A job is awarded once, and its other invitations close at that moment.** It goes to someone who
   sent a proposal, and no later step changes its winner or its invitations. On other jobs, an award
   closes only the winner's invitations, and only if it takes their last slot.
@@ -44,18 +63,22 @@ clock in the others.
   inbox limit. It goes out when it's due and not before, and waits only if there's nobody to invite.
 - **Nobody is passed over.** A seat by rank goes to the highest score that's left, and the longer
   wait breaks a tie. A reserved seat goes only to a newcomer, and to the one who has waited longest.
+- **Newcomers get their turn.** It comes each time that their share of all the seats so far passes a
+  whole number, and that seat is reserved unless no newcomer is free. No other seat is.
 - **An invitation with no answer lapses after just two days.** A lapse goes on its holder's record,
   and never raises their reply chance. One that closes sooner leaves their replies as they were.
 - **A rating counts the reviews of that person's own jobs, each once.** A review is drawn from luck
   and the worker's talent, and nobody else's. Better reviews or more proposals, out of the same
   number, never lower a score.
 - The counts of jobs closed and filled, early winners' hires, unpaid hours and departures are those
-  of the books, and each hour is in one month. Nobody left off the early winners had won more.
+  of the books, and each hour is in one month. The early winners are all different people, and
+  nobody left off had won more.
 
 The limits in package.stet make the compiler refuse the ways around these. Only one chart may call
 `reveal_talent`, and nothing else outside simulation/ may call the crowd, the clients or the dice.
-Only the console may invite. Only session.stet may set the year's policy, and only the policy panel
-and the rehearsal tab may ask it to adopt one.
+Only the console may invite, and only the simulation may change the books in any other way. Only
+session.stet may set the year's policy, and only the policy panel and the rehearsal tab may ask it
+to adopt one.
 
 Where the proofs stop:
 
@@ -63,7 +86,6 @@ Where the proofs stop:
   takes whatever people did in a step as observed. A rehearsal plays the real people too, but it's
   the lead who acts on it.
 - The rules on ranks use the console's own score and reply chance, whose formulas are only tested.
-- They say who may have a reserved seat, but not which seats are reserved.
 - They take a policy's ranges as given, such as a wave size from 1 to 12. Those are checked at run
   time, when a control sets one or a save is read.
 - They say nothing of a step that panics. Indexes and sums that aren't proved safe are checked at
@@ -72,19 +94,21 @@ Where the proofs stop:
 
 ## What's only tested
 
-- The formulas for a score, a rating and a reply chance, and the share of seats that's reserved. The
-  console is compared with a slow one in console/model.tests, on random markets and policies.
+- The formulas for a score, a rating and a reply chance, and that the newcomers' turns add up to
+  their share. The console is compared with a slow one in console/model.tests, on random markets
+  and policies.
 - That what a simulated person does about an invitation is the reply that's recorded, and that over
   many jobs their reviews come to what their talent deserves.
 - What the help says of the simulated people, and what each season changes.
 - That the simulation behaves as the brief says: small waves lose clients, and large ones waste
-  proposals and drive people away.
+  proposals and wear people out.
 - That the twin meets the same jobs and people, that a rehearsal comes out as the real year does,
   and that the early winners are chosen on January 1.
 - The rates, charts and lists. Page tests read them back, and compare them with sums that are
   worked out separately from the market's history.
-- Saving and replaying a year, the controls, and the fit on a phone.
-- That all four goals can be met in market 1. Another market may be harder, or out of reach.
+- Saving and replaying a year, keeping two tabs in step, the controls, and the fit on a phone.
+- That the keyboard reaches each tip, and that jobs on the floor never overlap.
+- That all four goals can be met in market 1.
 
 The freelancers' and clients' behavior is made up, and isn't fitted to any real marketplace.
 
