@@ -27,6 +27,9 @@ The brief doesn't settle these, so each stands as it was built.
    talent included, so it gives away the year's result. It could play another market's.
 5. **Should a saved year outlast a change to the simulation?** Only the lead's moves are saved, so
    after such a change they replay to different figures, with no notice.
+6. **May talent decide who answers or leaves?** Today it decides only proposals' quality and reviews.
+   The proofs would allow more, since the console would still rank by what it sees. A claim could
+   forbid it, and would also forbid a model in which the best people are the slowest to answer.
 
 ## Using it
 
@@ -42,7 +45,7 @@ In a chart, the ring or the bar of seasons, the left and right arrows show each 
 - **How many is enough?** plays the whole year at twelve sizes of wave, under your policy.
 
 The year is saved in the browser, and every tab shows that same year. A move in one tab stops the
-clock in the others.
+clock in the others. If two tabs save within a few milliseconds, the later save wins.
 
 ## The rules, and what's proved
 
