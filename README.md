@@ -10,39 +10,23 @@ quit. Meanwhile the favorites are swamped, and newcomers never get a chance.
 It's a web page with no server, written in Stet. Stet's pages are experimental, and this one has
 been tried only in Chromium. SPEC.md is its brief.
 
-## Questions for the owner
-
-The brief doesn't settle these, so each stands as it was built.
-
-1. **Should "proposals expected" allow for jobs that close early?** An invitation that closes before
-   an answer isn't held against anyone, so the console expects more than arrives. Under the old
-   habit it expects a proposal from 45% of invitations, and gets one from 33%. Counting those
-   invitations would close the gap, but would mark people down for a quick client.
-2. **Should large waves always mean more departures?** They wear more people out, but with no seats
-   for newcomers they also overlook fewer, and the total falls. In market 1, waves of one lose 101
-   people and waves of twelve lose 56. The two reasons could be charted apart.
-3. **Should every market be winnable?** Of 144 fixed policies, none met all four goals in markets
-   14, 18, 20 or 21. One did in each of the other markets up to 30. The goals could be set by market.
-4. **Should a rehearsal know the future?** It plays this market's real jobs, people and luck, hidden
-   talent included, so it gives away the year's result. It could play another market's.
-5. **Should a saved year outlast a change to the simulation?** Only the lead's moves are saved, so
-   after such a change they replay to different figures, with no notice.
-6. **May talent decide who answers or leaves?** Today it decides only proposals' quality and reviews.
-   The proofs would allow more, since the console would still rank by what it sees. A claim could
-   forbid it, and would also forbid a model in which the best people are the slowest to answer.
-
 ## Using it
 
 Press **Start the year**, change the policy as the months pass, and try to meet all four goals. A
 copy of the market keeps the old habit, with the same jobs, people and luck, so you can always see
 what your changes did. P plays or pauses, N goes to the next month, and ? explains the model.
 In a chart, the ring or the bar of seasons, the left and right arrows show each mark's tip.
+Until the year starts, the four tiles show last December. The goal for departures is always for the
+whole year, and its tile says both.
 
 - **Floor** draws each invitation as a thread from a job to a freelancer. Choose a job to see whom
   each wave invited, what the console expected, and what came of it.
-- **Months** charts jobs filled, unpaid effort, the early winners' share and departures.
+- **Months** charts jobs filled, unpaid effort, the early winners' share and departures. A month
+  that's under way has hollow dots, and its tips begin with words such as "April so far".
 - **Freelancers** shows who gets the work, and can reveal the talent that the console can't see.
-- **How many is enough?** plays the whole year at twelve sizes of wave, under your policy.
+- **How many is enough?** plays the whole year at twelve sizes of wave, under your policy. Beside
+  the total of departures, it draws those who were worn out and those who gave up waiting. The two
+  always add up to the total, and the tips for departures give all three, here and in Months.
 
 The year is saved in the browser, and every tab shows that same year. A move in one tab stops the
 clock in the others. If two tabs save within a few milliseconds, the later save wins.
@@ -121,10 +105,18 @@ The freelancers' and clients' behavior is made up, and isn't fitted to any real 
   invitations close, and any proposals among them count as unpaid.
 - A newcomer has fewer than three reviews. Reserved seats go to whichever has waited longest for an
   invitation, and the same wait breaks a tie in rank. If no newcomer is free, the seat goes by rank.
+  A newcomer who never proposes keeps their turn at reserved seats.
 - An invitation lapses after two days, which counts against its holder's reply chance. One that
-  closes sooner, because the job did, doesn't. An answer at exactly two days is in time.
+  closes sooner, because the job did, doesn't. An answer at exactly 48 hours is in time.
+- "Proposals expected" assumes that everyone has time to answer, so that nobody is marked down for a
+  quick client. Jobs often close sooner, so fewer arrive. A job's story, the hint under the aim and
+  the help each say so.
 - The early winners are the ten who won most in the two months before January.
 - A job counts in the month in which it closes. Every month has 30 days.
+- The goals are the same in every market, even where no fixed policy meets them.
+- A rehearsal plays this market's real year, so it gives away the result.
+- A save holds only the lead's moves, so it replays under the simulation of the day.
+- Talent may affect anything that simulated people do, so long as the console sees only the books.
 
 ## The code
 
