@@ -49,3 +49,16 @@ test "the report leads on to the next market, and the last market to the first" 
   tab.click("Next market")
   expect tab.texts(css(".tile .value")) == figures(market_on(0, seed: next), -30, 0)
 }
+
+test "with an inbox limit of 1, the report doesn't advise a tighter one" {
+  set_time_limit(120s)
+  tab = open_tab("/")
+  tab.click("Open door")
+  tab.type("Inbox limit", "1")
+  tab.type("Proposals to aim for", "50")
+  tab.type("Seats for newcomers", "0")
+  for _ in 0..12 { tab.click("Next month") }
+
+  expect tab.texts(css(".report .score b")) == ["77.9%", "1.8 h", "42.0%", "55"]
+  expect tab.texts(css(".advice")).filter(it => it.contains("inbox limit")) == []
+}
