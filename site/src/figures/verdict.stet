@@ -18,17 +18,3 @@ pub fn detail(it: Measure, sum: Tally) -> Text {
     :departures => "{sum.worn_out} left worn out, and {sum.overlooked} gave up waiting."
   }
 }
-
-// What to try next time, if the goal was missed.
-pub fn advice(it: Measure, sum: Tally) -> Text {
-  match it {
-    :filled => "Try more waves or larger ones, above all in the summer."
-    :unpaid => "Try smaller waves a day apart, so that a client can hire before the next goes out."
-    :concentration => "Try a tighter inbox limit, so that work spills over from the favorites."
-    :departures if sum.worn_out > sum.overlooked => "Try asking for fewer proposals."
-    :departures => "Try keeping more seats for newcomers, and a tighter inbox limit."
-  }
-}
-
-expect advice(:departures, Tally { worn_out: 30, overlooked: 2 }).contains("fewer proposals")
-expect advice(:departures, Tally { worn_out: 2, overlooked: 30 }).contains("newcomers")

@@ -1,6 +1,7 @@
 // The report that opens when the year ends, and the button that opens it again.
 import icons { Icon }
 import widgets/dialog
+import ../figures/advice
 import ../figures/measure { Measure, goals_met }
 import ../figures/verdict
 import ../session
@@ -45,7 +46,7 @@ view Finding(measure: Measure) {
       <h3>{measure.label} <small>" goal: {measure.goal_text()}"</small></h3>
       <p class="detail">{verdict.detail(measure, session.totals)}</p>
       if not is_met {
-        <p class="advice">{verdict.advice(measure, session.totals)}</p>
+        <p class="advice">{advice.text(measure, session.totals, session.settings)}</p>
       }
     </div>
     <div class="score">
