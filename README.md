@@ -28,6 +28,18 @@ whole year, and its tile says both.
   the total of departures, it draws those who were worn out and those who gave up waiting. The two
   always add up to the total, and the tips for departures give all three, here and in Months.
 
+For each missed goal, the year's report names the first two of these moves that the controls still
+allow, from the policy in force at the year's end. If none is left, it says so.
+
+| Missed goal | Moves |
+|-|-|
+| Jobs filled | More waves, larger waves, a looser inbox limit |
+| Unpaid effort, or departures where more were worn out than gave up waiting | Smaller waves, a longer wait between waves, fewer waves |
+| Early winners' share, or any other departures | A tighter inbox limit, more seats for newcomers, larger waves |
+
+A wave's size is whichever of the fixed number and the aim is in use. The wait can't be changed when
+there's one wave, and no inbox limit is the loosest.
+
 The year is saved in the browser, and every tab shows that same year. A move in one tab stops the
 clock in the others. If two tabs save within a few milliseconds, the later save wins.
 
@@ -57,6 +69,8 @@ clock in the others. If two tabs save within a few milliseconds, the later save 
 - **A rating counts the reviews of that person's own jobs, each once.** A review is drawn from luck
   and the worker's talent, and nobody else's. Better reviews or more proposals, out of the same
   number, never lower a score.
+- **The report never advises a move that the policy's ranges don't allow.** Of a goal's three moves,
+  it picks the first two that they do allow, or as many as there are.
 - The counts of jobs closed and filled, early winners' hires, unpaid hours and departures are those
   of the books, and each hour is in one month. The early winners are all different people, and
   nobody left off had won more.
@@ -93,6 +107,8 @@ Where the proofs stop:
   and that the early winners are chosen on January 1.
 - The rates, charts and lists. Page tests read them back, and compare them with sums that are
   worked out separately from the market's history.
+- Which three moves go with each goal, the words of the advice, and that the sliders end where the
+  policy's ranges do.
 - Saving and replaying a year, keeping two tabs in step, the controls, and the fit on a phone.
 - That the keyboard reaches each tip, and that jobs on the floor never overlap.
 - That all four goals can be met in market 1.

@@ -1,5 +1,5 @@
 // What to try next time, for a goal that was missed.
-import ../console/policy { Policy }
+import ../console/policy { Aim, Gap, NewcomerShare, Policy, WaveCount, WaveSize }
 import ./measure { Measure }
 import ./tally { Tally }
 
@@ -41,23 +41,70 @@ spec fn is_tighter(a: Policy, b: Policy) -> Bool {
   a.inbox_limit is some(limit) and (b.inbox_limit is not some(other) or limit < other)
 }
 
-fn moves(it: Measure, sum: Tally, current: Policy) -> List<Move> {
+// A policy that goes further that way, or none if the setting is at its end.
+fn Move.applied_to(self, current: Policy) -> Policy? {
+  claim if result is some(next) { goes_further(self, current, next) }
+  claim (result is not none) == can_follow(self, current)
+
+  var next = current
+  step = if self is :fewer_waves | :smaller_waves { -1 } else { 1 }
+  match self {
+    :more_waves | :fewer_waves => next.waves = try WaveCount.of(current.waves + step)
+    :larger_waves | :smaller_waves => match current.sizing {
+      :fixed => next.wave_size = try WaveSize.of(current.wave_size + step)
+      :learned => next.aim = try Aim.of(current.aim + step)
+    }
+    :longer_wait if current.waves == 1 => return none
+    :longer_wait => next.hours_between_waves = try Gap.of(current.hours_between_waves + 1)
+    :looser_inbox if current.inbox_limit is none => return none
+    :looser_inbox => next.inbox_limit = none
+    :tighter_inbox if current.inbox_limit == 1 => return none
+    :tighter_inbox => next.inbox_limit = 1
+    :more_seats => next.newcomer_share = try NewcomerShare.of(current.newcomer_share + 1)
+  }
+
+  next
+}
+
+// The moves that would help, with the first to try first, and what they're for.
+data Remedy { moves: [Move; 3], purpose: Text }
+
+fn remedy(it: Measure, sum: Tally) -> Remedy {
+  if it == :filled {
+    Remedy {
+      moves: [:more_waves, :larger_waves, :looser_inbox],
+      purpose: "bring in more proposals",
+    }
+  } else if it == :unpaid or (it == :departures and sum.worn_out > sum.overlooked) {
+    Remedy {
+      moves: [:smaller_waves, :longer_wait, :fewer_waves],
+      purpose: "ask for fewer proposals",
+    }
+  } else {
+    Remedy { moves: [:tighter_inbox, :more_seats, :larger_waves], purpose: "spread the work" }
+  }
+}
+
+fn Remedy.advised(self, current: Policy) -> List<Move> {
   // The report never advises a move that the controls don't allow.
   claim every move in result { can_follow(move, current) }
 
-  match it {
-    :filled => [:more_waves, :larger_waves]
-    :unpaid => [:smaller_waves, :longer_wait]
-    :concentration => [:tighter_inbox]
-    :departures if sum.worn_out > sum.overlooked => [:smaller_waves]
-    :departures => [:more_seats, :tighter_inbox]
-  }
+  // It names the first two that they do, or as many as there are.
+  spec open = @moves.filter(move => can_follow(move, current))
+  claim result == open[..min(2, open.size)]
+
+  var allowed = @moves.filter(move => move.applied_to(current) is not none)
+  allowed.truncate(2)
+  allowed
 }
 
 // `current` is the policy in force at the year's end.
 pub fn text(it: Measure, sum: Tally, current: Policy) -> Text {
-  "Try {moves(it, sum, current).map(move => move.label).join(" or ")}."
+  found = remedy(it, sum)
+  labels = found.advised(current).map(move => move.label)
+  if labels.is_empty() {
+    "No setting goes further to {found.purpose}."
+  } else {
+    "To {found.purpose}, try {labels.join(" or ")}."
+  }
 }
-
-expect text(:departures, Tally { worn_out: 30, overlooked: 2 }, Policy {}).contains("smaller waves")
-expect text(:departures, Tally { worn_out: 2, overlooked: 30 }, Policy {}).contains("newcomers")

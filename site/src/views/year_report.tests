@@ -1,4 +1,4 @@
-import test_tabs { css, open_tab, wait }
+import test_tabs { BrowserTab, css, open_tab, wait }
 import ./expected { early_winners, figures, market_on }
 import ../console/policy
 
@@ -50,6 +50,11 @@ test "the report leads on to the next market, and the last market to the first" 
   expect tab.texts(css(".tile .value")) == figures(market_on(0, seed: next), -30, 0)
 }
 
+// The advice under each of the four goals, which is empty for one that was met.
+fn advice_shown(tab: BrowserTab) -> List<Text> {
+  [1, 2, 3, 4].map(row => tab.texts(css(".report li:nth-child({row}) .advice")).join(" "))
+}
+
 test "with an inbox limit of 1, the report doesn't advise a tighter one" {
   set_time_limit(120s)
   tab = open_tab("/")
@@ -60,5 +65,54 @@ test "with an inbox limit of 1, the report doesn't advise a tighter one" {
   for _ in 0..12 { tab.click("Next month") }
 
   expect tab.texts(css(".report .score b")) == ["77.9%", "1.8 h", "42.0%", "55"]
-  expect tab.texts(css(".advice")).filter(it => it.contains("inbox limit")) == []
+  expect tab.texts(css(".report .detail"))[3] == "2 left worn out, and 53 gave up waiting."
+  expect not tab.has_text(css(".report"), "inbox limit")
+  expect advice_shown(tab) == [
+    "To bring in more proposals, try more waves or larger waves.",
+    "",
+    "To spread the work, try more seats for newcomers or larger waves.",
+    "To spread the work, try more seats for newcomers or larger waves.",
+  ]
+}
+
+test "with the most waves and the largest, only a looser inbox limit can fill more jobs" {
+  set_time_limit(120s)
+  tab = open_tab("/")
+  tab.click("Start over")
+  tab.type("Market number", "4")
+  tab.click("Restart the year")
+  tab.type("People in a wave", "12")
+  tab.type("Waves, at most", "4")
+  tab.type("Inbox limit", "1")
+  for _ in 0..12 { tab.click("Next month") }
+
+  expect tab.texts(css(".report .score b")) == ["87.8%", "5.5 h", "22.8%", "53"]
+  expect tab.texts(css(".report .detail"))[3] == "53 left worn out, and 0 gave up waiting."
+  expect advice_shown(tab) == [
+    "To bring in more proposals, try a looser inbox limit.",
+    "To ask for fewer proposals, try smaller waves or a longer wait between waves.",
+    "",
+    "To ask for fewer proposals, try smaller waves or a longer wait between waves.",
+  ]
+}
+
+test "with one wave, the report doesn't advise a longer wait or fewer waves" {
+  set_time_limit(120s)
+  tab = open_tab("/")
+  for _ in 0..12 { tab.click("Next month") }
+
+  expect tab.texts(css(".report .score b"))[1..3] == ["3.9 h", "45.0%"]
+  expect advice_shown(tab)[1..3] == [
+    "To ask for fewer proposals, try smaller waves.",
+    "To spread the work, try a tighter inbox limit or more seats for newcomers.",
+  ]
+}
+
+test "the advice starts from the policy in force at the year's end" {
+  set_time_limit(120s)
+  tab = open_tab("/")
+  for _ in 0..11 { tab.click("Next month") }
+  tab.type("Inbox limit", "1")
+  tab.click("Next month")
+  expect advice_shown(tab)[2] == "To spread the work, try more seats for newcomers or larger waves."
 }
