@@ -36,6 +36,19 @@ pub fn Measure.brief(self, value: Int) -> Text {
   if value % 10 == 0 { "{value / 10}{@unit}" } else { "{value / 10}.{value % 10}{@unit}" }
 }
 
+// A figure as a tip gives it, which for departures is with their two reasons.
+pub fn Measure.show_with_reasons(self, sum: Tally) -> Text {
+  // The two reasons for leaving add up to the total that's shown.
+  claim if self == :departures {
+    (worn_out, gave_up) = (sum.worn_out, sum.overlooked)
+    result == "{worn_out + gave_up} ({worn_out} worn out, {gave_up} gave up waiting)"
+  }
+
+  figure = @show(@of(sum))
+  if self != :departures { return figure }
+  "{figure} ({sum.worn_out} worn out, {sum.overlooked} gave up waiting)"
+}
+
 pub fn Measure.goal_text(self) -> Text {
   "{@brief(@goal)} or {if self == :filled { "more" } else { "less" }}"
 }

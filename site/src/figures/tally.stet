@@ -48,6 +48,9 @@ pub fn of(market: Market, early_winners: [PersonId], period: Period) -> Tally {
 
   claim result.worn_out + result.overlooked
     == market.people.count(person => person.departure is some(gone) and period.has(gone.at))
+  claim result.worn_out == market.people.count(
+    person => person.departure is some(gone) and period.has(gone.at) and gone.reason == :worn_out
+  )
 
   var sum = Tally {}
   for job in market.jobs {

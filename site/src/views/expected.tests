@@ -33,6 +33,15 @@ pub fn figures(market: Market, from: Int, to: Int) -> List<Text> {
   ]
 }
 
+// The same, as a chart's tip gives them.
+pub fn tips(market: Market, from: Int, to: Int) -> List<Text> {
+  left = market.people.filter_map(it => it.departure).filter(it => from * 24 <= it.at < to * 24)
+  worn_out = left.count(it => it.reason == :worn_out)
+  var all = figures(market, from, to)
+  all[3] += " ({worn_out} worn out, {left.size - worn_out} gave up waiting)"
+  all
+}
+
 fn ratio(part: Int, whole: Int) -> Text {
   ((10.0 * F64(part) / F64(whole)).round() / 10.0).to_fixed(1)
 }

@@ -53,6 +53,6 @@ fn columns(it: Measure, begun: [Month]) -> List<Column> {
     }
 
     figures = (begun.get(index) else return blank).figures_for(it)
-    Column { ..blank, value: it.of(figures.yours), habit: it.of(figures.habit) }
+    Column { ..blank, yours: figures.yours, habit: figures.habit }
   })
 }

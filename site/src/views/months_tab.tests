@@ -1,6 +1,6 @@
 import test_tabs { css, open_tab }
 import ../market/market { Market }
-import ./expected { figures, market_on }
+import ./expected { figures, market_on, tips }
 
 with test_tabs
 
@@ -15,7 +15,7 @@ test "each chart has each month's own figure beside the old habit's" {
   for at, name in ["filled", "unpaid", "concentration", "departures"] {
     from = if name == "departures" { 0 } else { 30 }
     expect tab.attribute(css("#chart-{name} .column:nth-child(2 of .column)"), "aria-label")
-      == "February: {figures(yours, from, 60)[at]}, old habit {figures(habit, from, 60)[at]}"
+      == "February: {tips(yours, from, 60)[at]}, old habit {figures(habit, from, 60)[at]}"
   }
 
   // The axis runs from 60% at a height of 100 to 100% at 0.
@@ -49,4 +49,14 @@ test "the log and the shading say when the policy changed" {
     "Up to 3 waves of enough people for 1.5 proposals, 1 d apart. Ranked 40% by replies. "
       + "20% of seats for newcomers.",
   ]
+}
+
+test "a month's tip for departures gives the lead's two reasons, and the old habit's total" {
+  set_time_limit(120s)
+  tab = open_tab("/")
+  tab.click("Months")
+  for _ in 0..12 { tab.click("Next month") }
+  tab.click("Look around")
+  expect tab.attribute(css("#chart-departures .column:nth-child(12 of .column)"), "data-tip")
+    == "December: 56 (7 worn out, 49 gave up waiting), old habit 56"
 }

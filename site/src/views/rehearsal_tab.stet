@@ -53,7 +53,7 @@ pub view RehearsalTab() {
   </div>
   <div class="charts">
     for it in Measure.all {
-      <LineChart measure={it} columns={columns(it)} note="by {@axis_name}"/>
+      <LineChart measure={it} columns={columns()} note="by {@axis_name}"/>
     }
   </div>
   <section class="choices panel">
@@ -81,11 +81,11 @@ view Choice(size: Policy) {
   </button>
 }
 
-fn columns(it: Measure) -> List<Column> {
+fn columns() -> List<Column> {
   @sizes.map(size => Column {
     label: rehearsal.size_text(size),
     title: "At {rehearsal.size_text(size)}",
-    value: if outcome(size) is some(sum) { it.of(sum) } else { none },
+    yours: outcome(size),
     is_marked: size == session.settings,
   })
 }

@@ -1,5 +1,5 @@
 import test_tabs { css, open_tab, wait }
-import ./expected { figures, market_on }
+import ./expected { figures, market_on, tips }
 
 with test_tabs
 
@@ -19,7 +19,7 @@ test "each dot is what that size would really give, even if the policy changes m
   tab.click("Pause")
   expect tab.count(css(".column i")) == 4 * 12
 
-  year = figures(market_on(360, Policy { wave_size: 2, waves: 3 }), 0, 360)
+  year = tips(market_on(360, Policy { wave_size: 2, waves: 3 }), 0, 360)
   for at, chart in ["filled", "unpaid", "concentration", "departures"] {
     dot = css("#chart-{chart} .column:nth-child(2 of .column)")
     expect tab.attribute(dot, "aria-label") == "At 2: {year[at]}"

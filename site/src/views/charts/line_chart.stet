@@ -1,20 +1,23 @@
 // One measure along a row of columns, such as months. The lines stretch to any width, so the
 // words and dots are HTML on top of them.
 import ../../figures/measure { Measure }
+import ../../figures/tally { Tally }
 import ../marks
 import ./scale { Scale }
 
-// `habit` is the value to compare with. A marked column is shaded.
+// `habit` is what to compare with. A marked column is shaded.
 pub data Column {
   label: Text,
   title: Text,
-  value: Int? = none,
-  habit: Int? = none,
+  yours: Tally? = none,
+  habit: Tally? = none,
   is_marked: Bool = false,
 }
 
 pub view LineChart(measure: Measure, columns: [Column], note: Str) {
-  live axis = axis_for(measure, columns)
+  live yours = columns.map(it => measure.of(try it.yours))
+  live habit = columns.map(it => measure.of(try it.habit))
+  live axis = axis_for(measure, (@yours + @habit).filter_map(it => it))
 
   <figure class="chart panel" id="chart-{measure.name}">
     <figcaption><h3>{measure.label}</h3><small>{note}</small></figcaption>
@@ -32,8 +35,8 @@ pub view LineChart(measure: Measure, columns: [Column], note: Str) {
       }
       <div class="goal-line" style.bottom="{@axis.percent(measure.goal)}%"></div>
       <svg viewBox="0 0 {columns.size} 100" preserveAspectRatio="none" aria-hidden="true">
-        <polyline class="habit" points={points(columns.map(it => it.habit), @axis)}/>
-        <polyline class="yours" points={points(columns.map(it => it.value), @axis)}/>
+        <polyline class="habit" points={points(@habit, @axis)}/>
+        <polyline class="yours" points={points(@yours, @axis)}/>
       </svg>
       for at, column in columns key at {
         words = describe(measure, column)
@@ -46,10 +49,10 @@ pub view LineChart(measure: Measure, columns: [Column], note: Str) {
           data-place={at}
           tabindex="-1"
         >
-          if column.habit is some(habit) {
-            <i class="habit" style.bottom="{@axis.percent(habit)}%"></i>
+          if @habit[at] is some(value) {
+            <i class="habit" style.bottom="{@axis.percent(value)}%"></i>
           }
-          if column.value is some(value) {
+          if @yours[at] is some(value) {
             <i class="yours" style.bottom="{@axis.percent(value)}%"></i>
           }
           <span>{column.label}</span>
@@ -60,8 +63,7 @@ pub view LineChart(measure: Measure, columns: [Column], note: Str) {
 }
 
 // The share of jobs filled stays high, so its axis needn't reach down to zero.
-fn axis_for(measure: Measure, columns: [Column]) -> Scale {
-  values = columns.filter_map(it => it.value) + columns.filter_map(it => it.habit)
+fn axis_for(measure: Measure, values: [Int]) -> Scale {
   smallest = if measure == :filled { min(values.min() else 800, 800) } else { 0 }
   largest = if measure == :filled { 1000 } else { max(values.max() else 0, measure.goal) }
   Scale.holding(smallest, largest, least_step: 10)
@@ -79,8 +81,10 @@ fn points(values: [Int?], axis: Scale) -> Text {
 }
 
 fn describe(measure: Measure, column: Column) -> Text {
-  own = "{column.title}: {measure.show(column.value)}"
-  if column.habit is none { own } else { "{own}, old habit {measure.show(column.habit)}" }
+  yours = column.yours else return "{column.title}: {measure.show(none)}"
+  own = "{column.title}: {measure.show_with_reasons(yours)}"
+  habit = measure.of(column.habit else return own) else return own
+  "{own}, old habit {measure.show(habit)}"
 }
 
 expect points([some(50), none, some(200)], Scale { step: 50, top: 200 }) == "0.5,75.0 2.5,0.0"
