@@ -60,16 +60,16 @@ h2, h3 { margin: 0; }
   .console > main { padding: 0.75rem 0.75rem 5rem; }
 }
 
-/* These classes are named for an invitation's status or a person's standing, and set its color. */
+/* These classes are named for an invitation's status, a person's standing or why they left, and set its color. */
 .waiting { --tone: var(--waiting); }
 .proposed { --tone: var(--proposed); }
 .won { --tone: var(--won); }
-.unpaid { --tone: var(--unpaid); }
+.unpaid, .worn_out { --tone: var(--unpaid); }
 .declined, .lapsed, .unneeded, .known { --tone: var(--known); }
 .yours { --tone: var(--chart-1); }
 .habit { --tone: var(--known); }
 .early { --tone: var(--early); }
-.newcomer { --tone: var(--newcomer); }
+.newcomer, .overlooked { --tone: var(--newcomer); }
 
 /* The key to a picture. Each item has a dot or a line in its tone. */
 .key { display: flex; flex-wrap: wrap; gap: 0.15rem 0.9rem; margin: 0; padding: 0; font-size: 0.8rem; list-style: none; }

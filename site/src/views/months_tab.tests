@@ -59,4 +59,5 @@ test "a month's tip for departures gives the lead's two reasons, and the old hab
   tab.click("Look around")
   expect tab.attribute(css("#chart-departures .column:nth-child(12 of .column)"), "data-tip")
     == "December: 56 (7 worn out, 49 gave up waiting), old habit 56"
+  expect tab.count(css("#chart-departures :is(.worn_out, .overlooked)")) == 0
 }

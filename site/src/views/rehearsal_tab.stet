@@ -53,7 +53,12 @@ pub view RehearsalTab() {
   </div>
   <div class="charts">
     for it in Measure.all {
-      <LineChart measure={it} columns={columns()} note="by {@axis_name}"/>
+      <LineChart
+        measure={it}
+        columns={columns()}
+        note="by {@axis_name}"
+        shows_reasons={it == :departures}
+      />
     }
   </div>
   <section class="choices panel">

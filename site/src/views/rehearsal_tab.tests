@@ -1,7 +1,10 @@
-import test_tabs { css, open_tab, wait }
+import test_tabs { BrowserTab, css, open_tab, role, wait }
 import ./expected { figures, market_on, tips }
 
 with test_tabs
+
+// One for each measure, and one for each reason for leaving.
+const lines = 4 + 2
 
 test "each dot is what that size would really give, even if the policy changes midway" {
   set_time_limit(180s)
@@ -17,7 +20,7 @@ test "each dot is what that size would really give, even if the policy changes m
   tab.click("Start the year")
   wait(1s)
   tab.click("Pause")
-  expect tab.count(css(".column i")) == 4 * 12
+  expect tab.count(css(".column i")) == lines * 12
 
   year = tips(market_on(360, Policy { wave_size: 2, waves: 3 }), 0, 360)
   for at, chart in ["filled", "unpaid", "concentration", "departures"] {
@@ -32,7 +35,7 @@ test "each dot is what that size would really give, even if the policy changes m
   expect tab.texts(css("#chart-filled .marked")) == ["7"]
   tab.click(css(".choices button:nth-child(2)"))
   expect tab.value("People in a wave") == "2" and tab.texts(css("#chart-filled .marked")) == ["2"]
-  expect tab.count(css(".column i")) == 4 * 12
+  expect tab.count(css(".column i")) == lines * 12
 }
 
 test "another market is rehearsed afresh" {
@@ -40,7 +43,7 @@ test "another market is rehearsed afresh" {
   tab = open_tab("/")
   tab.click("How many is enough?")
   wait(315ms)
-  expect tab.count(css(".column i")) == 4
+  expect tab.count(css(".column i")) == lines
   tab.click("Start over")
   tab.type("Market number", "2")
   tab.click("Restart the year")
@@ -48,4 +51,45 @@ test "another market is rehearsed afresh" {
   year = figures(market_on(360, Policy { wave_size: 1 }, seed: 2), 0, 360)
   expect tab.attribute(css("#chart-filled .column:nth-child(1 of .column)"), "aria-label")
     == "At 1: {year[0]}"
+}
+
+test "departures are drawn by reason too, and on a phone the keyboard reads all three numbers" {
+  set_time_limit(180s)
+  tab = open_tab("/")
+  tab.resize(390, 800)
+  tab.click("How many is enough?")
+  wait(1s)
+  expect tab.texts(css(".chart .key li")) == ["Total", "Worn out", "Gave up waiting"]
+  expect not tab.overflows_horizontally(css("html"))
+  expect not tab.overflows_horizontally(css("#chart-departures"))
+
+  var read_out = List<Text>()
+  tab.focus(css("#chart-departures .plot"))
+  for _ in 0..12 {
+    tab.press("right")
+    wait(1s)
+    read_out.append(tab.texts(role(:tooltip)))
+  }
+
+  expect [read_out[0], read_out[6], read_out[11]] == [
+    "At 1: 101 (0 worn out, 101 gave up waiting)",
+    "At 7: 56 (7 worn out, 49 gave up waiting)",
+    "At 12: 56 (34 worn out, 22 gave up waiting)",
+  ]
+
+  // The axis runs from 0 at a height of 100 to 150 at 0, and the goal is still the total's.
+  expect tab.texts(css("#chart-departures .tick")) == ["0", "50", "100", "150"]
+  expect height_of(tab, ".goal-line") == "16.7"
+  for (line, at_1, at_12) in [("yours", 101, 56), ("worn_out", 0, 34), ("overlooked", 101, 22)] {
+    points = tab.attribute(css("#chart-departures polyline.{line}"), "points") else panic("no line")
+    expect points.starts_with("0.5,{(100.0 - F64(at_1) / 1.5).to_fixed(1)} ")
+    expect points.ends_with(" 11.5,{(100.0 - F64(at_12) / 1.5).to_fixed(1)}")
+    expect height_of(tab, ".column:last-child i.{line}") == (F64(at_12) / 1.5).to_fixed(1)
+  }
+}
+
+// How far up the chart of departures something is, as a percentage.
+fn height_of(tab: BrowserTab, selector: Str) -> Text {
+  style = tab.attribute(css("#chart-departures {selector}"), "style") else panic("not placed")
+  (style.replace("bottom: ", "").replace("%;", "").to_float() else panic("no height")).to_fixed(1)
 }

@@ -3,6 +3,8 @@
 svg { position: absolute; inset: 0; width: 100%; height: 100%; overflow: visible; }
 polyline { fill: none; stroke: var(--tone); stroke-width: 2.5; stroke-linejoin: round; vector-effect: non-scaling-stroke; }
 polyline.habit { stroke-width: 1.5; stroke-dasharray: 5 4; }
+polyline.worn_out { stroke-width: 1.5; }
+polyline.overlooked { stroke-width: 1.5; stroke-dasharray: 8 4; }
 
 .column { position: relative; flex: 1; }
 .column.marked { background: color-mix(in oklab, var(--primary) 10%, transparent); }
@@ -11,6 +13,11 @@ polyline.habit { stroke-width: 1.5; stroke-dasharray: 5 4; }
 .column span { top: calc(100% + 0.3rem); left: 50%; translate: -50% 0; }
 i { position: absolute; left: 50%; width: 7px; height: 7px; border-radius: 50%; background: var(--tone); translate: -50% 50%; }
 i.habit { width: 4px; height: 4px; }
+
+/* Each reason for leaving has its own shape, which still shows behind the total's dot. */
+.key { margin-left: auto; color: var(--foreground); }
+i.worn_out, .key .worn_out::before { width: 12px; height: 11px; border-radius: 0; clip-path: polygon(50% 0, 100% 100%, 0 100%); }
+i.overlooked, .key .overlooked::before { width: 9px; height: 9px; border-radius: 0; }
 
 @media (max-width: 30rem) {
   .plot .column span { font-size: 0.62rem; }

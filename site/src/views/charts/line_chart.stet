@@ -2,6 +2,7 @@
 // words and dots are HTML on top of them.
 import ../../figures/measure { Measure }
 import ../../figures/tally { Tally }
+import ../../market/freelancer { Reason }
 import ../marks
 import ./scale { Scale }
 
@@ -14,13 +15,28 @@ pub data Column {
   is_marked: Bool = false,
 }
 
-pub view LineChart(measure: Measure, columns: [Column], note: Str) {
+// In tenths, as a measure is.
+fn Column.left(self, reason: Reason) -> Int? { 10 * (try @yours).left(reason) }
+
+// With `shows_reasons`, each reason for leaving has a line of its own.
+pub view LineChart(measure: Measure, columns: [Column], note: Str, shows_reasons: Bool = false) {
+  live reasons = Reason.all.filter(_ => shows_reasons)
   live yours = columns.map(it => measure.of(try it.yours))
   live habit = columns.map(it => measure.of(try it.habit))
   live axis = axis_for(measure, (@yours + @habit).filter_map(it => it))
 
   <figure class="chart panel" id="chart-{measure.name}">
-    <figcaption><h3>{measure.label}</h3><small>{note}</small></figcaption>
+    <figcaption>
+      <h3>{measure.label}</h3>
+      <small>{note}</small>
+      if shows_reasons {
+        <ul class="key">
+          <li class="yours">"Total"</li>
+          <li class="worn_out">"Worn out"</li>
+          <li class="overlooked">"Gave up waiting"</li>
+        </ul>
+      }
+    </figcaption>
     <div
       class="plot"
       role="group"
@@ -35,6 +51,12 @@ pub view LineChart(measure: Measure, columns: [Column], note: Str) {
       }
       <div class="goal-line" style.bottom="{@axis.percent(measure.goal)}%"></div>
       <svg viewBox="0 0 {columns.size} 100" preserveAspectRatio="none" aria-hidden="true">
+        for reason in @reasons {
+          <polyline
+            class={reason.name}
+            points={points(columns.map(it => it.left(reason)), @axis)}
+          />
+        }
         <polyline class="habit" points={points(@habit, @axis)}/>
         <polyline class="yours" points={points(@yours, @axis)}/>
       </svg>
@@ -49,6 +71,10 @@ pub view LineChart(measure: Measure, columns: [Column], note: Str) {
           data-place={at}
           tabindex="-1"
         >
+          for reason in @reasons {
+            value = column.left(reason) else continue
+            <i class={reason.name} style.bottom="{@axis.percent(value)}%"></i>
+          }
           if @habit[at] is some(value) {
             <i class="habit" style.bottom="{@axis.percent(value)}%"></i>
           }
