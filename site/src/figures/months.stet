@@ -7,13 +7,14 @@ import ./tally { Period, Tally }
 pub data Figures { yours: Tally, habit: Tally }
 
 // `alone` is the month by itself, and `so_far` is the year up to the month's end.
-pub data Month { index: Int, alone: Figures, so_far: Figures }
+pub data Month { index: Int, alone: Figures, so_far: Figures, is_over: Bool }
 
 pub fn begun(current: Year) -> List<Month> {
   List.filled_by(current.months_begun(), index => Month {
     index,
     alone: figures(current, tally.month(index)),
     so_far: figures(current, Period { from: 0, to: tally.month(index).to }),
+    is_over: current.now() >= tally.month(index).to,
   })
 }
 

@@ -18,6 +18,7 @@ pub view MonthsTab() {
       <li class="yours line">"You"</li>
       <li class="habit line dashed">"Old habit"</li>
       <li class="waiting line dotted">"Goal"</li>
+      <li class="yours hollow">"Unfinished month"</li>
       <li class="shaded">"Policy changed"</li>
     </ul>
   </div>
@@ -52,7 +53,8 @@ fn columns(it: Measure, begun: [Month]) -> List<Column> {
       is_marked: months.has_change(session.current, index),
     }
 
-    figures = (begun.get(index) else return blank).figures_for(it)
-    Column { ..blank, yours: figures.yours, habit: figures.habit }
+    month = begun.get(index) else return blank
+    figures = month.figures_for(it)
+    Column { ..blank, yours: figures.yours, habit: figures.habit, is_unfinished: not month.is_over }
   })
 }

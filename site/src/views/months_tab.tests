@@ -1,4 +1,4 @@
-import test_tabs { css, open_tab }
+import test_tabs { BrowserTab, css, open_tab, wait }
 import ../market/market { Market }
 import ./expected { figures, market_on, tips }
 
@@ -57,7 +57,53 @@ test "a month's tip for departures gives the lead's two reasons, and the old hab
   tab.click("Months")
   for _ in 0..12 { tab.click("Next month") }
   tab.click("Look around")
-  expect tab.attribute(css("#chart-departures .column:nth-child(12 of .column)"), "data-tip")
-    == "December: 56 (7 worn out, 49 gave up waiting), old habit 56"
+  expect tip(tab, "departures", 12) == "December: 56 (7 worn out, 49 gave up waiting), old habit 56"
   expect tab.count(css("#chart-departures :is(.worn_out, .overlooked)")) == 0
+}
+
+// January is month 1.
+fn tip(tab: BrowserTab, chart: Str, month: Int) -> Text {
+  tab.attribute(css("#chart-{chart} .column:nth-child({month} of .column)"), "data-tip")
+    else panic("each column has a tip")
+}
+
+fn point_count(tab: BrowserTab, line: Str) -> Int {
+  (tab.attribute(css("#chart-filled polyline{line}"), "points") else panic("no line")).words()
+    .list().size
+}
+
+test "a month that's under way looks unfinished in every chart, until it's over" {
+  set_time_limit(120s)
+  tab = open_tab("/")
+  tab.click("Months")
+  tab.click("Open door")
+  for _ in 0..3 { tab.click("Next month") }
+  tab.click("Play")
+  wait(1700ms)
+  tab.click("Pause")
+  expect tab.texts(css(".date")) == ["April 2"] and tab.is_visible("Unfinished month")
+  expect tip(tab, "filled", 3).starts_with("March: 95.1%, ")
+  expect tip(tab, "filled", 4).starts_with("April so far: 100.0%, ")
+  expect tab.texts(css(".unfinished")) == ["Apr", "Apr", "Apr", "Apr"]
+  expect tab.count(css(`[data-tip^="April so far: "]`)) == 4
+  for line in [".yours", ".habit"] {
+    expect point_count(tab, "{line}:not(.faint)") == 3 and point_count(tab, "{line}.faint") == 4
+  }
+
+  tab.click("Next month")
+  expect tip(tab, "filled", 4).starts_with("April: 96.7%, ") and tip(tab, "filled", 5) == "May: –"
+  expect tab.count(css(".column i")) == 4 * 4 * 2 and point_count(tab, ".yours") == 4
+  expect tab.count(css(".unfinished, .faint")) == 0
+}
+
+test "a month is unfinished from its first step to its last, and none is at the year's end" {
+  set_time_limit(120s)
+  (hour, name) = each((0, ""), (6, "January"), (714, "January"), (8634, "December"), (8640, ""))
+  tab = open_tab("/")
+  tab.click("Months")
+  tab.store(:local, "offers.diary", "\{\"now\":{hour}}")
+  count = if name == "" { 0 } else { 4 }
+  expect tab.count(css(".column i")) > 0 or hour == 0
+  expect tab.count(css(".unfinished")) == count and tab.count(css(`[data-tip*="so far"]`)) == count
+  expect tab.count(css(`.unfinished[data-tip^="` + name + ` so far: "]`)) == count
 }

@@ -3,6 +3,7 @@
 svg { position: absolute; inset: 0; width: 100%; height: 100%; overflow: visible; }
 polyline { fill: none; stroke: var(--tone); stroke-width: 2.5; stroke-linejoin: round; vector-effect: non-scaling-stroke; }
 polyline.habit { stroke-width: 1.5; stroke-dasharray: 5 4; }
+polyline.faint { opacity: 0.3; }
 polyline.worn_out { stroke-width: 1.5; }
 polyline.overlooked { stroke-width: 1.5; stroke-dasharray: 8 4; }
 
@@ -13,6 +14,8 @@ polyline.overlooked { stroke-width: 1.5; stroke-dasharray: 8 4; }
 .column span { top: calc(100% + 0.3rem); left: 50%; translate: -50% 0; }
 i { position: absolute; left: 50%; width: 7px; height: 7px; border-radius: 50%; background: var(--tone); translate: -50% 50%; }
 i.habit { width: 4px; height: 4px; }
+.unfinished i { width: 10px; height: 10px; border: 1.5px solid var(--tone); background: var(--card); }
+.unfinished i.habit { width: 7px; height: 7px; }
 
 /* Each reason for leaving has its own shape, which still shows behind the total's dot. */
 .key { margin-left: auto; color: var(--foreground); }

@@ -6,13 +6,15 @@ import ../../market/freelancer { Reason }
 import ../marks
 import ./scale { Scale }
 
-// `habit` is what to compare with. A marked column is shaded.
+// `habit` is what to compare with. A marked column is shaded. An unfinished one has hollow dots,
+// and the lines that lead to it are faint.
 pub data Column {
   label: Text,
   title: Text,
   yours: Tally? = none,
   habit: Tally? = none,
   is_marked: Bool = false,
+  is_unfinished: Bool = false,
 }
 
 // In tenths, as a measure is.
@@ -57,14 +59,19 @@ pub view LineChart(measure: Measure, columns: [Column], note: Str, shows_reasons
             points={points(columns.map(it => it.left(reason)), @axis)}
           />
         }
-        <polyline class="habit" points={points(@habit, @axis)}/>
-        <polyline class="yours" points={points(@yours, @axis)}/>
+        if columns.any(it => it.is_unfinished) {
+          <polyline class="habit faint" points={points(@habit, @axis)}/>
+          <polyline class="yours faint" points={points(@yours, @axis)}/>
+        }
+        <polyline class="habit" points={points(finished(@habit, columns), @axis)}/>
+        <polyline class="yours" points={points(finished(@yours, columns), @axis)}/>
       </svg>
       for at, column in columns key at {
         words = describe(measure, column)
         <div
           class="column"
           class.marked={column.is_marked}
+          class.unfinished={column.is_unfinished}
           role="img"
           aria-label={words}
           data-tip={words}
@@ -95,6 +102,10 @@ fn axis_for(measure: Measure, values: [Int]) -> Scale {
   Scale.holding(smallest, largest, least_step: 10)
 }
 
+fn finished(values: [Int?], columns: [Column]) -> List<Int?> {
+  List.filled_by(values.size, at => if columns[at].is_unfinished { none } else { values[at] })
+}
+
 fn points(values: [Int?], axis: Scale) -> Text {
   var pairs = List<Text>()
   for at, value in values {
@@ -107,8 +118,9 @@ fn points(values: [Int?], axis: Scale) -> Text {
 }
 
 fn describe(measure: Measure, column: Column) -> Text {
-  yours = column.yours else return "{column.title}: {measure.show(none)}"
-  own = "{column.title}: {measure.show_with_reasons(yours)}"
+  title = if column.is_unfinished { "{column.title} so far" } else { column.title }
+  yours = column.yours else return "{title}: {measure.show(none)}"
+  own = "{title}: {measure.show_with_reasons(yours)}"
   habit = measure.of(column.habit else return own) else return own
   "{own}, old habit {measure.show(habit)}"
 }
