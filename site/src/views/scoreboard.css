@@ -5,7 +5,7 @@ h3 { width: fit-content; font: 500 0.85rem var(--font-sans); cursor: help; }
 
 .figures { display: flex; flex-wrap: wrap; align-items: baseline; gap: 0 0.6rem; }
 .value { font-size: 1.75rem; line-height: 1.3; font-variant-numeric: tabular-nums; letter-spacing: -0.02em; }
-.habit, .goal { color: var(--muted-foreground); font-size: 0.8rem; }
+.habit, .period, .goal { color: var(--muted-foreground); font-size: 0.8rem; }
 .goal { display: flex; align-items: center; gap: 0.3rem; }
 .met { color: var(--success); }
 .missed { color: var(--destructive); }

@@ -24,12 +24,17 @@ view Tile(measure: Measure) {
   live is_met = measure.is_met(session.totals)
   live is_judged = session.now > 0 and measure.of(session.totals) is not none
 
+  // The other measures are rates, so a month of them can be set beside a year's goal.
+  is_count = measure == :departures
+
   <article class="tile panel">
     <h3 tabindex="0" data-tip={measure.meaning}>{measure.label}</h3>
     <p class="figures">
       <strong class="value">{measure.show(measure.of(session.totals))}</strong>
       if session.now > 0 {
         <span class="habit">"old habit {measure.show(measure.of(session.untouched_totals))}"</span>
+      } else if is_count {
+        <span class="period">"in December alone"</span>
       }
     </p>
     <p class="goal" class.met={@is_judged and @is_met} class.missed={@is_judged and not @is_met}>
@@ -38,6 +43,7 @@ view Tile(measure: Measure) {
       />
       if not @is_judged { "Goal" } else if @is_met { "Within goal" } else { "Off goal" }
       ": {measure.goal_text()}"
+      if is_count { " for the whole year" }
     </p>
   </article>
 }
