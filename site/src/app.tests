@@ -134,3 +134,14 @@ test "holding any shortcut down does what one press does" {
   held.key_up(key)
   expect held.screen() == tapped.screen()
 }
+
+test "a job's story, the aim's hint and the help say what the proposals expected assume" {
+  caveat = "assumes that everyone has time to answer"
+  tab = open_tab("/")
+  tab.click(css("li:first-child > .job-row"))
+  expect tab.has_text(css(".story"), caveat)
+  tab.click("Console decides")
+  expect tab.texts(css(".slider small"))[0].contains(caveat)
+  tab.click("How it works")
+  expect tab.has_text(css(".help"), caveat)
+}

@@ -17,6 +17,10 @@ pub view Help(children: view(), on.close) {
       "to answer gets a larger wave. A newcomer's seat goes to whoever has fewer than "
       "{ranking.reviews_to_be_known} reviews and has waited longest for an invitation."
     </p>
+    <p>
+      "The figure for proposals expected assumes that everyone has time to answer. A job often "
+      "closes sooner, so fewer arrive, but nobody is marked down for a quick client."
+    </p>
     <h3>"What it never does"</h3>
     <ul>
       <li>"Invite somebody who lacks a required skill, or who is fully booked."</li>

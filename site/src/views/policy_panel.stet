@@ -83,7 +83,7 @@ view HowMany() {
     :learned => <Slider
       label="Proposals to aim for"
       shown={policy.proposals_text(@current.aim)}
-      hint="A wave grows until past replies promise this many, up to {policy.largest_wave} people."
+      hint="A wave grows until this many are expected, up to {policy.largest_wave} people. That assumes that everyone has time to answer."
       setting={@current.aim}
       least={25}
       most={300}
