@@ -17,7 +17,7 @@ copy of the market keeps the old habit, with the same jobs, people and luck, so 
 what your changes did. P plays or pauses, N goes to the next month, and ? explains the model.
 In a chart, the ring or the bar of seasons, the left and right arrows show each mark's tip.
 Until the year starts, the four tiles show last December. The goal for departures is always for the
-whole year, and its tile says both.
+whole year, and that tile says which period each of its numbers is for.
 
 - **Floor** draws each invitation as a thread from a job to a freelancer. Choose a job to see whom
   each wave invited, what the console expected, and what came of it.
@@ -69,8 +69,10 @@ clock in the others. If two tabs save within a few milliseconds, the later save 
 - **A rating counts the reviews of that person's own jobs, each once.** A review is drawn from luck
   and the worker's talent, and nobody else's. Better reviews or more proposals, out of the same
   number, never lower a score.
-- **The report never advises a move that the policy's ranges don't allow.** Of a goal's three moves,
-  it picks the first two that they do allow, or as many as there are.
+- **The report's moves are all ones that the policy's ranges allow.** Of a goal's three moves, it
+  picks the first two that they allow, or as many as there are.
+- **The two reasons for leaving add up to the total in a tip,** and each counts just the people who
+  left for that reason.
 - The counts of jobs closed and filled, early winners' hires, unpaid hours and departures are those
   of the books, and each hour is in one month. The early winners are all different people, and
   nobody left off had won more.
@@ -107,8 +109,9 @@ Where the proofs stop:
   and that the early winners are chosen on January 1.
 - The rates, charts and lists. Page tests read them back, and compare them with sums that are
   worked out separately from the market's history.
-- Which three moves go with each goal, the words of the advice, and that the sliders end where the
-  policy's ranges do.
+- Which three moves go with each goal, that they're picked for the year's last policy, the words of
+  the advice, and that the sliders end where the policy's ranges do.
+- The lines for the two reasons for leaving, and which month is drawn as unfinished.
 - Saving and replaying a year, keeping two tabs in step, the controls, and the fit on a phone.
 - That the keyboard reaches each tip, and that jobs on the floor never overlap.
 - That all four goals can be met in market 1.
@@ -143,7 +146,7 @@ Everything is in site/src/, and only session.stet, app.stet and views/ have vars
 | market/ | The books: jobs, invitations and observed records, with the rules as claims on their types |
 | console/ | The policy, the ranking and the waves. It's given the books and nothing else. fairness.stet says what a wave is proved to be |
 | simulation/ | Hidden talent, clients, seasons and dice |
-| figures/ | The sums behind the scoreboard, the charts and the report |
+| figures/ | The sums behind the scoreboard and the charts, and the report with its advice |
 | year.stet, rehearsal.stet | The year beside its untouched twin, and the years played to compare sizes |
 | session.stet, app.stet, views/ | The page |
 
