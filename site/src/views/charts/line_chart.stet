@@ -54,10 +54,7 @@ pub view LineChart(measure: Measure, columns: [Column], note: Str, shows_reasons
       <div class="goal-line" style.bottom="{@axis.percent(measure.goal)}%"></div>
       <svg viewBox="0 0 {columns.size} 100" preserveAspectRatio="none" aria-hidden="true">
         for reason in @reasons {
-          <polyline
-            class={reason.name}
-            points={points(columns.map(it => it.left(reason)), @axis)}
-          />
+          <polyline class={reason.name} points={points(columns.map(it => it.left(reason)), @axis)}/>
         }
         if columns.any(it => it.is_unfinished) {
           <polyline class="habit faint" points={points(@habit, @axis)}/>

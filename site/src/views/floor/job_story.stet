@@ -26,7 +26,9 @@ pub view JobStory(job: Job, on.close) {
     if job.invitations.is_empty() {
       <p class="facts">"Nobody with the skills has been free to invite."</p>
     } else {
-      <p class="facts">"The figure for proposals expected assumes that everyone has time to answer."</p>
+      <p class="facts">
+        "The figure for proposals expected assumes that everyone has time to answer."
+      </p>
     }
     for number in 1..=job.waves_sent() { <Wave number={number} invited={job.wave(number)}/> }
   </article>
