@@ -17,19 +17,51 @@ copy of the market keeps the old habit, with the same jobs, people and luck, so 
 what your changes did. P plays or pauses, N goes to the next month, and ? explains the model.
 In a chart, the ring or the bar of seasons, the left and right arrows show each mark's tip.
 Until the year starts, the four tiles show last December. The goal for departures is always for the
-whole year, and that tile says which period each of its numbers is for.
+whole year, and that tile says which period each of its numbers is for. It judges the count so far.
 
 - **Floor** draws each invitation as a thread from a job to a freelancer. Choose a job to see whom
   each wave invited, what the console expected, and what came of it.
 - **Months** charts jobs filled, unpaid effort, the early winners' share and departures. A month
   that's under way has hollow dots, and its tips begin with words such as "April so far".
+- **Jobs** shows which kinds of job are lost, and why. Choose a lost job to see its story.
 - **Freelancers** shows who gets the work, and can reveal the talent that the console can't see.
 - **How many is enough?** plays the whole year at twelve sizes of wave, under your policy. Beside
   the total of departures, it draws those who were worn out and those who gave up waiting. The two
   always add up to the total, and the tips for departures give all three, here and in Months.
 
+Four settings fit the invitations to the job. Like the rest of the policy, they apply to jobs that
+are already open. The old habit, the presets and older saves have 100%, 100% and both switches off,
+and then every year plays as it would without them.
+
+| Setting | What it does |
+|-|-|
+| Rush jobs, 100% to 300% | Scales every wave of a job whose client allows two days in all |
+| Long proposals, 25% to 100% | Scales every wave of a job whose proposal takes three hours |
+| Skip the wait when nobody's left | A job's next wave is due at once if none of its invitations is open, and a standing proposal is open. The early wave counts toward "Waves, at most", and the next wait runs from it |
+| Two-skill jobs ignore the inbox limit | Their invitations still fill inboxes as other jobs see them |
+
+The percentages scale whichever of the fixed number and the aim is in use, and multiply when both
+apply. The result is rounded once, halves up: to whole people, kept within 1 to 12, or to hundredths
+of a proposal, which may pass the slider's ends. The first switch is disabled with one wave, and the
+second with no inbox limit. A disabled switch keeps its position, and "Your changes" leaves it out.
+
+Jobs covers the jobs that closed in the tiles' period: all of them, and then by days allowed,
+proposal hours and skills needed. Each of those groups adds up to all jobs. A rate with nothing to
+divide by is a dash, and a row that misses the goal for jobs filled is marked. Below are the period's
+twenty latest lost jobs, where the newer job breaks a tie. A lost job has the first of these reasons
+that fits:
+
+1. **Too few people free:** nobody was invited, or a wave went out short for lack of people. A wave
+   of twelve is never short, and a later wave that never went out doesn't count.
+2. **No proposal:** nobody ever sent one.
+3. **None chosen:** any other.
+
+A job's story gives the days allowed and any such reason. Each wave gives the number or aim that it
+was sized for, and says if it went out early or short. No later change of policy alters any of that.
+
 For each missed goal, the year's report names the first two of these moves that the controls still
-allow, from the policy in force at the year's end. If none is left, it says so.
+allow, from the policy in force at the year's end. If none is left, it says only that those three
+are at their ends. It keeps its moves even where two goals pull opposite ways.
 
 | Missed goal | Moves |
 |-|-|
