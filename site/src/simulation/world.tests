@@ -1,3 +1,4 @@
+import ../console/preset { Preset }
 import ../market/freelancer
 import ../market/samples { ask, post }
 
@@ -23,6 +24,30 @@ test "every policy meets the same jobs and the same people" {
   expect few.market.jobs.map(job => job.brief) == many.market.jobs.map(job => job.brief)
   expect few.market.people.map(it => it.profile) == many.market.people.map(it => it.profile)
   expect World(4).market.jobs[0].brief != few.market.jobs[0].brief
+}
+
+// A checksum of whom every job invited, when, to what seat, and what came of it.
+fn fingerprint(world: World) -> Int {
+  var digest = 0
+  for it in world.market.jobs.flat_map(job => job.invitations) {
+    for part in [Int(it.pick.person), it.sent_at, Int(it.status), Int(it.pick.seat)] {
+      digest = (digest * 31 + part).floor_mod(1_000_000_007)
+    }
+  }
+
+  digest
+}
+
+// These were recorded before any setting depended on the job. A save relies on them to replay.
+test "with no setting fitted to the job, a year plays as it always has" {
+  set_time_limit(120s)
+  (seed, preset, recorded) = each(
+    (2, Preset.old_habit, 429_967_335),
+    (3, Preset.blast, 545_391_600),
+    (4, Preset.waves, 479_939_888),
+    (5, Preset.open_door, 521_739_584),
+  )
+  expect fingerprint(after_days(seed, preset.settings(), 360)) == recorded
 }
 
 test "too few invitations lose clients, and too many waste proposals and drive people away" {
