@@ -3,8 +3,8 @@
 // judges.
 import ../market/calendar { Hour }
 import ../market/freelancer { Freelancer }
-import ../market/invitation { Invitation, PersonId, Pick }
-import ../market/job { Job, JobId }
+import ../market/invitation { Invitation, PersonId, Pick, Target }
+import ../market/job { Brief, Job, JobId }
 import ../market/market { Market }
 import ./policy { Policy }
 import ./ranking
@@ -38,12 +38,30 @@ spec fn outranks(a: Freelancer, b: Freelancer, policy: Policy) -> Bool {
   score > other_score or (score == other_score and waiting_since(a) < waiting_since(b))
 }
 
-// A wave is full at the size that the policy asks for, or once it expects the policy's aim.
-pub spec fn is_full(picks: [Pick], policy: Policy) -> Bool {
-  if policy.sizing == :fixed {
-    picks.size >= policy.wave_size
-  } else {
-    picks.size >= 12 or picks.sum(pick => pick.chance) >= policy.aim
+// The target is the policy's number or aim, scaled by each percentage that applies to the job. It's
+// the nearest whole number, with halves going up, and a number of people is kept within 1 to 12.
+pub spec fn is_sized_for(target: Target, brief: Brief, policy: Policy) -> Bool {
+  rush = if brief.deadline - brief.posted_at == 48 { policy.rush_scale } else { 100 }
+  long = if brief.proposal_hours == 3 { policy.long_scale } else { 100 }
+  match target {
+    :people(count) => {
+      exact = policy.wave_size * rush * long
+      policy.sizing == :fixed
+        and 1 <= count <= 12
+        and (count == 1 or 10_000 * count - 5000 <= exact)
+        and (count == 12 or exact < 10_000 * count + 5000)
+    }
+    :proposals(aim) =>
+      policy.sizing == :learned
+        and 10_000 * aim - 5000 <= policy.aim * rush * long < 10_000 * aim + 5000
+  }
+}
+
+// A wave is full at twelve, at the number that it's sized for, or once it expects its aim.
+pub spec fn is_full(picks: [Pick], target: Target) -> Bool {
+  picks.size >= 12 or match target {
+    :people(count) => picks.size >= count
+    :proposals(aim) => picks.sum(pick => pick.chance) >= aim
   }
 }
 
@@ -70,8 +88,10 @@ spec fn seats_free_people(market: Market, id: JobId, policy: Policy, picks: [Pic
 
 // A wave stops growing once it's full, and not before, unless it runs out of people.
 spec fn is_right_size(market: Market, id: JobId, policy: Policy, picks: [Pick]) -> Bool {
-  (picks.is_empty() or not is_full(picks[..picks.size - 1], policy))
-    and (is_full(picks, policy) or every person in 0..market.people.size {
+  job = market.jobs.get(id) else return false
+  target = policy.target_for(job.brief)
+  (picks.is_empty() or not is_full(picks[..picks.size - 1], target))
+    and (is_full(picks, target) or every person in 0..market.people.size {
       not is_left_out(market, id, policy, picks, person)
     })
 }

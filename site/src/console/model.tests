@@ -59,6 +59,16 @@ fn next_pick(market: Market, id: Int, policy: Policy) -> Pick? {
   Pick { person, seat: :ranked, chance: chance(market, person) }
 }
 
+// The number of people or the aim, scaled for this job.
+fn size_for(market: Market, id: Int, policy: Policy) -> Int {
+  brief = market.jobs[id].brief
+  var size = F64(if policy.sizing == :fixed { Int(policy.wave_size) } else { Int(policy.aim) })
+  size *= if brief.deadline == brief.posted_at + 48 { F64(policy.rush_scale) } else { 100.0 }
+  size *= if brief.proposal_hours == 3 { F64(policy.long_scale) } else { 100.0 }
+  rounded = (size / 10_000.0 + 0.5).floor().to_int() else panic("it's finite")
+  if policy.sizing == :fixed { min(max(rounded, 1), 12) } else { rounded }
+}
+
 fn send_due_waves(edit market: Market, policy: Policy) {
   for id in 0..market.jobs.size {
     if market.jobs[id].closed_at is not none { continue }
@@ -66,9 +76,10 @@ fn send_due_waves(edit market: Market, policy: Policy) {
     if times.size >= policy.waves { continue }
     if times.any(sent_at => market.now < sent_at + policy.hours_between_waves) { continue }
 
+    size = size_for(market, id, policy)
     var expected = 0
-    for _ in 0..(if policy.sizing == :fixed { policy.wave_size } else { 12 }) {
-      if policy.sizing == :learned and expected >= policy.aim { break }
+    for _ in 0..(if policy.sizing == :fixed { size } else { 12 }) {
+      if policy.sizing == :learned and expected >= size { break }
       pick = next_pick(market, id, policy) else break
       expect market.invite(id, pick, times.size + 1)
       expected += pick.chance
@@ -91,7 +102,9 @@ fn stir(edit market: Market, edit luck: random.Rng) {
 
   if luck.below(8) == 0 { market.leave(luck.below(market.people.size), :worn_out) }
   if luck.below(6) == 0 { _ = join(edit market, skills[luck.below(4)], luck.below(4)) }
-  for _ in 0..luck.below(3) { _ = post(edit market, skills[luck.below(4)]) }
+  for _ in 0..luck.below(3) {
+    _ = post(edit market, skills[luck.below(4)], 1 + luck.below(3), 2 + luck.below(3))
+  }
 }
 
 test "the console sends just what a slow one would, as the policy changes" (

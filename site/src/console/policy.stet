@@ -1,7 +1,9 @@
 // The settings that the operations lead controls.
 import json { Json }
 import ../market/calendar
-import ../market/invitation { Percent }
+import ../market/invitation { Percent, Target }
+import ../market/job { Brief }
+import ./fairness
 
 pub const largest_wave = 12
 
@@ -13,6 +15,8 @@ pub type WaveCount = Int where 1 <= it <= 4
 pub type Gap = Int where 6 <= it <= 48
 pub type NewcomerShare = Int where 0 <= it <= 50
 pub type InboxLimit = Int where 1 <= it <= 6
+pub type RushScale = Int where 100 <= it <= 300
+pub type LongScale = Int where 25 <= it <= 100
 
 // A fixed wave has `wave_size` people. A learned one grows until its `aim` is expected.
 pub type Sizing = fixed | learned
@@ -30,11 +34,28 @@ pub data Policy {
   inbox_limit: InboxLimit? = none,
   // How much of a rank comes from replies. The rest comes from reviews.
   reply_weight: Percent = 0,
+  // These percentages scale the waves of two-day jobs, and of those with three-hour proposals.
+  rush_scale: RushScale = 100,
+  long_scale: LongScale = 100,
 }
 
 pub Policy is Json
 
 pub const old_habit = Policy {}
+
+// What each wave of this job is sized for. It's rounded once, after both percentages, halves up.
+pub fn Policy.target_for(self, brief: Brief) -> Target {
+  claim fairness.is_sized_for(result, brief, self)
+
+  rush = if brief.days_allowed() == 2 { @rush_scale } else { 100 }
+  long = if brief.proposal_hours == 3 { @long_scale } else { 100 }
+  usual: Int = if @sizing == :fixed { @wave_size } else { @aim }
+  scaled = (usual * rush * long + 5000) / 10_000
+  match @sizing {
+    :fixed => :people(scaled.clamp(1, largest_wave))
+    :learned => :proposals(scaled)
+  }
+}
 
 // A number of proposals that's kept in hundredths, such as "1.25" or "2".
 pub fn proposals_text(hundredths: Int) -> Text {
@@ -60,6 +81,8 @@ pub fn Policy.describe(self) -> Text {
   ]
   if @newcomer_share > 0 { parts.push("{@newcomer_share}% of seats for newcomers") }
   if @inbox_limit is some(limit) { parts.push("Inbox limit of {limit}") }
+  if @rush_scale != 100 { parts.push("Rush jobs at {@rush_scale}%") }
+  if @long_scale != 100 { parts.push("Long proposals at {@long_scale}%") }
   "{parts.join(". ")}."
 }
 

@@ -1,7 +1,7 @@
 // Decides when a job gets its next wave of invitations, how large that is, and who is in it.
 import ../market/calendar { Hour }
 import ../market/freelancer { Freelancer }
-import ../market/invitation { Invitation, Percent, PersonId, Pick, Seat }
+import ../market/invitation { Invitation, Percent, PersonId, Pick, Seat, Target }
 import ../market/job { Job, JobId }
 import ../market/market { Market }
 import ./fairness {
@@ -114,7 +114,8 @@ fn plan_wave(market: Market, id: JobId, policy: Policy) -> List<Pick> {
   claim fairness.is_fair_wave(market, id, policy, result)
 
   seats_taken = market.people.sum(person => person.record.invitations)
-  fill_seats(candidates(market, id, policy), policy, seats_taken)
+  target = policy.target_for(market.jobs[id].brief)
+  fill_seats(candidates(market, id, policy), policy, target, seats_taken)
 }
 
 // The best come first. Of two who tie, the one who has waited longer does.
@@ -175,14 +176,14 @@ spec fn describes(it: Candidate, person: Freelancer, policy: Policy) -> Bool {
 }
 
 // A reserved seat goes to the newcomer who has waited longest, or by rank if none is free.
-fn fill_seats(ranked: [Candidate], policy: Policy, seats_taken: Int) -> List<Pick> {
+fn fill_seats(ranked: [Candidate], policy: Policy, target: Target, seats_taken: Int) -> List<Pick> {
   proved require is_in_order(ranked) and lists_each_once(ranked)
 
   // A wave stops growing once it's full, and not before, unless it runs out of people.
   claim result.size <= 12
-  claim is_full(result, policy) or result.size == ranked.size
-  claim is_full(result, policy) or every it in ranked { is_seated(result, it) }
-  claim result.is_empty() or not is_full(result[..result.size - 1], policy)
+  claim is_full(result, target) or result.size == ranked.size
+  claim is_full(result, target) or every it in ranked { is_seated(result, it) }
+  claim result.is_empty() or not is_full(result[..result.size - 1], target)
 
   claim every at, pick in result {
     any it in ranked { deserves(it, pick, ranked, result[..at]) }
@@ -191,7 +192,7 @@ fn fill_seats(ranked: [Candidate], policy: Policy, seats_taken: Int) -> List<Pic
   claim keeps_turns(result, ranked, policy, seats_taken)
 
   var queue: List<Candidate> = copy ranked, picks = List<Pick>()
-  while not queue.is_empty() and not is_enough(picks, policy) {
+  while not queue.is_empty() and not is_enough(picks, target) {
     invariant every it in queue { ranked.has(it) and not is_seated(picks, it) }
     invariant every it in ranked { queue.has(it) or is_seated(picks, it) }
     invariant is_in_order(queue) and lists_each_once(queue)
@@ -238,10 +239,10 @@ spec fn deserves(it: Candidate, pick: Pick, ranked: [Candidate], earlier: [Pick]
     }
 }
 
-fn is_enough(picks: [Pick], policy: Policy) -> Bool {
-  match policy.sizing {
-    :fixed => picks.size >= policy.wave_size
-    :learned => picks.size >= largest_wave or picks.sum(pick => pick.chance) >= policy.aim
+fn is_enough(picks: [Pick], target: Target) -> Bool {
+  picks.size >= largest_wave or match target {
+    :people(count) => picks.size >= count
+    :proposals(aim) => picks.sum(pick => pick.chance) >= aim
   }
 }
 

@@ -11,6 +11,9 @@ pub type Seat = ranked | reserved
 // Whom the console chose and why. `chance` is how likely it thought a proposal was.
 pub data Pick { person: PersonId, seat: Seat, chance: Percent }
 
+// What a wave is sized for: a number of people, or an aim in hundredths of a proposal.
+pub type Target = people(Int) | proposals(Int)
+
 pub table Status | is_open: Bool | label: Str {
   waiting        | true          | "Waiting for an answer"
   proposed       | true          | "Sent a proposal"

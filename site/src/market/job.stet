@@ -8,7 +8,8 @@ pub type JobId = Size
 
 pub type Stars = Int where 1 <= it <= 5
 
-// What the client asks for. The client leaves at the deadline if nobody has been hired.
+// What the client asks for. The client leaves at the deadline, after two, three or four days, if
+// nobody has been hired.
 pub data Brief {
   title: Text,
   client: Text,
@@ -16,7 +17,9 @@ pub data Brief {
   proposal_hours: Int,
   posted_at: Hour,
   deadline: Hour,
-}
+} where [48, 72, 96].has(deadline - posted_at) and 1 <= proposal_hours <= 3
+
+pub fn Brief.days_allowed(self) -> Int { (@deadline - @posted_at) / calendar.day }
 
 pub type Job {
   pub readonly brief: Brief,

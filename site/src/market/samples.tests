@@ -14,14 +14,14 @@ pub fn join(edit market: Market, skills: Skills = design, capacity: Size = 1) ->
   market.people.size - 1
 }
 
-pub fn post(edit market: Market, skills: Skills = design, proposal_hours: Int = 2) -> JobId {
+pub fn post(edit market: Market, skills: Skills = design, proposal_hours: Int = 2, days: Int = 4) -> JobId {
   market.post(Brief {
     title: "Logo",
     client: "Acme",
     skills,
     proposal_hours,
     posted_at: market.now,
-    deadline: market.now + 96,
+    deadline: market.now + 24 * days,
   })
 
   market.jobs.size - 1

@@ -74,7 +74,7 @@ view HowMany() {
     :fixed => <Slider
       label="People in a wave"
       shown="{@current.wave_size}"
-      hint="The same number for every job."
+      hint="The same for every job that isn't scaled below."
       setting={@current.wave_size}
       least={1}
       most={policy.largest_wave}
@@ -91,6 +91,26 @@ view HowMany() {
       on.set={adopt(Policy { ..@current, aim: value })}
     />
   }
+  <Slider
+    label="Rush jobs"
+    shown="{@current.rush_scale}%"
+    hint="Scales each wave if the client allows two days."
+    setting={@current.rush_scale}
+    least={100}
+    most={300}
+    step={25}
+    on.set={adopt(Policy { ..@current, rush_scale: value })}
+  />
+  <Slider
+    label="Long proposals"
+    shown="{@current.long_scale}%"
+    hint="Scales each wave if a proposal takes three hours."
+    setting={@current.long_scale}
+    least={25}
+    most={100}
+    step={25}
+    on.set={adopt(Policy { ..@current, long_scale: value })}
+  />
 }
 
 view When() {

@@ -1,5 +1,6 @@
 import test_tabs { css, open_tab }
 import ./expected { figures, market_on }
+import ./steps { finish_year, set_careful, tiles }
 
 with test_tabs
 
@@ -7,12 +8,14 @@ test "every control reaches the simulation, and the old habit runs on beside it"
   tab = open_tab("/")
   tab.click("Console decides")
   tab.type("Proposals to aim for", "125")
+  tab.type("Rush jobs", "175")
+  tab.type("Long proposals", "75")
   tab.type("Waves, at most", "3")
   tab.type("Wait between waves", "18")
   tab.type("Weight on replies", "30")
   tab.type("Seats for newcomers", "15")
   tab.type("Inbox limit", "2")
-  expect tab.texts(css(".slider b")) == ["1.25", "3", "18 h", "30%", "15%", "2"]
+  expect tab.texts(css(".slider b")) == ["1.25", "175%", "75%", "3", "18 h", "30%", "15%", "2"]
 
   tab.click("Next month")
   chosen = Policy {
@@ -23,6 +26,8 @@ test "every control reaches the simulation, and the old habit runs on beside it"
     reply_weight: 30,
     newcomer_share: 15,
     inbox_limit: 2,
+    rush_scale: 175,
+    long_scale: 75,
   }
 
   expect tab.texts(css(".tile .value")) == figures(market_on(30, chosen), 0, 30)
@@ -48,4 +53,34 @@ test "a preset stays lit until a slider moves off it" {
   expect tab.texts(lit) == []
   tab.type("Inbox limit", "7")
   expect tab.texts(lit) == ["Patient waves"] and tab.texts(css(".slider b")).last() == "None"
+}
+
+test "the percentages go in steps of 25, from 100% up for rush jobs and down for long proposals" {
+  tab = open_tab("/")
+  (slider, range) = each(("Rush jobs", ["100", "300"]), ("Long proposals", ["25", "100"]))
+  expect [tab.attribute(slider, "min") else "", tab.attribute(slider, "max") else ""] == range
+  expect tab.attribute(slider, "step") == "25" and tab.value(slider) == "100"
+}
+
+test "the old habit's year, with rush jobs at 150% and long proposals at 50%" {
+  set_time_limit(120s)
+  tab = open_tab("/")
+  tab.type("Rush jobs", "150")
+  tab.type("Long proposals", "50")
+  finish_year(tab)
+  expect tiles(tab) == "85.0%, 3.5 h, 40.3%, 37"
+}
+
+test "the careful year, alone and with one setting fitted to the job" {
+  set_time_limit(180s)
+  (slider, percent, year) = each(
+    ("Rush jobs", "100", "90.2%, 3.2 h, 28.6%, 16"),
+    ("Rush jobs", "200", "93.1%, 3.7 h, 27.8%, 15"),
+    ("Long proposals", "50", "87.7%, 2.7 h, 32.0%, 21"),
+  )
+  tab = open_tab("/")
+  set_careful(tab)
+  tab.type(slider, percent)
+  finish_year(tab)
+  expect tiles(tab) == year
 }

@@ -1,0 +1,20 @@
+// What the lead does at the page, in several tests.
+import test_tabs { BrowserTab, css }
+
+// A policy that meets all four goals in market 1.
+pub fn set_careful(tab: BrowserTab) {
+  tab.click("Console decides")
+  tab.type("Proposals to aim for", "125")
+  tab.type("Waves, at most", "4")
+  tab.type("Weight on replies", "20")
+  tab.type("Seats for newcomers", "20")
+  tab.type("Inbox limit", "1")
+}
+
+// Plays to the year's end, and closes the report.
+pub fn finish_year(tab: BrowserTab) {
+  while not tab.is_disabled("Next month") { tab.click("Next month") }
+  tab.click("Look around")
+}
+
+pub fn tiles(tab: BrowserTab) -> Text { tab.texts(css(".tile .value")).join(", ") }
