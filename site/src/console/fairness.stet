@@ -134,11 +134,13 @@ pub spec fn gained(before: Job, after: Job) -> [Invitation] {
   after.invitations[min(before.invitations.size, after.invitations.size)..]
 }
 
-// An open job's first wave is due at once, and each later one after the policy's wait.
+// An open job's first wave is due at once, and each later one after the policy's wait. The policy
+// may skip that wait, if nobody is left to answer and no proposal is standing.
 pub spec fn is_due(job: Job, policy: Policy, now: Hour) -> Bool {
+  is_skipped = policy.skips_wait and every it in job.invitations { it.status is not :waiting | :proposed }
   job.closed_at is none
     and (job.invitations.last() is not some(latest)
-      or (latest.wave < policy.waves and latest.sent_at + policy.hours_between_waves <= now))
+      or (latest.wave < policy.waves and (is_skipped or latest.sent_at + policy.hours_between_waves <= now)))
 }
 
 // Since `before`, the job has gained no more than twelve invitations. They're all in its next wave,

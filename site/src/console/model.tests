@@ -74,7 +74,9 @@ fn send_due_waves(edit market: Market, policy: Policy) {
     if market.jobs[id].closed_at is not none { continue }
     times = Set.of(market.jobs[id].invitations.map(it => it.sent_at))
     if times.size >= policy.waves { continue }
-    if times.any(sent_at => market.now < sent_at + policy.hours_between_waves) { continue }
+    is_early = times.any(sent_at => market.now < sent_at + policy.hours_between_waves)
+    still_open = market.jobs[id].count(:waiting) + market.jobs[id].count(:proposed)
+    if is_early and not (policy.skips_wait and still_open == 0) { continue }
 
     size = size_for(market, id, policy)
     var expected = 0

@@ -37,6 +37,8 @@ pub data Policy {
   // These percentages scale the waves of two-day jobs, and of those with three-hour proposals.
   rush_scale: RushScale = 100,
   long_scale: LongScale = 100,
+  // A job's next wave is due at once if none of its invitations is open.
+  skips_wait: Bool = false,
 }
 
 pub Policy is Json
@@ -83,6 +85,7 @@ pub fn Policy.describe(self) -> Text {
   if @inbox_limit is some(limit) { parts.push("Inbox limit of {limit}") }
   if @rush_scale != 100 { parts.push("Rush jobs at {@rush_scale}%") }
   if @long_scale != 100 { parts.push("Long proposals at {@long_scale}%") }
+  if @skips_wait and @waves > 1 { parts.push("Skip the wait when nobody's left") }
   "{parts.join(". ")}."
 }
 

@@ -23,6 +23,11 @@ pub fn send_due_waves(edit market: Market, policy: Policy) {
   claim market.jobs.size == old market.jobs.size and market.now == old market.now
   claim every id, job in market.jobs { gains_one_wave_at_most(old market, id, job, policy) }
 
+  // Whatever makes a wave due, none goes out beyond the most that the policy allows.
+  claim every id, job in old market.jobs {
+    every it in gained(job, market.jobs[id]) { it.wave <= policy.waves }
+  }
+
   // A wave that's due is held back only if nobody is free.
   claim every id, job in old market.jobs {
     if is_due(job, policy, market.now) { is_served(job, market, id, policy) }
@@ -107,7 +112,9 @@ spec fn only_invites(before: Market, after: Market) -> Bool {
 // If nobody is free, the wave stays due, and goes out as soon as somebody is.
 fn is_wave_due(job: Job, policy: Policy, now: Hour) -> Bool {
   latest = job.invitations.last() else return true
-  latest.wave < policy.waves and now - latest.sent_at >= policy.hours_between_waves
+  if latest.wave >= policy.waves { return false }
+  now - latest.sent_at >= policy.hours_between_waves
+    or (policy.skips_wait and not job.invitations.any(it => it.is_open()))
 }
 
 fn plan_wave(market: Market, id: JobId, policy: Policy) -> List<Pick> {

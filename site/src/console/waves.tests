@@ -74,6 +74,35 @@ test "later waves wait their turn, reach new people, and stop at the limit" {
   expect sent == [(1, 1, 0), (2, 2, 12), (3, 3, 24)]
 }
 
+test "the wait is skipped once nobody's left, and the next one runs from the early wave" {
+  var market = sample_market()
+  policy = Policy { wave_size: 1, waves: 3, skips_wait: true }
+  id = post(edit market)
+  for _ in 0..12 {
+    if market.now == 12 { market.hear(id, 1, :refusal) }
+
+    // A standing proposal is open, so it brings no early wave.
+    if market.now == 18 { market.hear(id, 2, :proposal) }
+    send_due_waves(edit market, policy)
+    market.tick()
+  }
+
+  expect market.jobs[id].invitations.map(it => it.sent_at) == [0, 12, 36]
+}
+
+test "early waves count toward the most that a job may have" {
+  var market = sample_market()
+  waves = each(1, 2, 3)
+  id = post(edit market)
+  for _ in 0..10 {
+    send_due_waves(edit market, Policy { wave_size: 1, waves, skips_wait: true })
+    for person in 0..5 { market.hear(id, person, :refusal) }
+    market.tick()
+  }
+
+  expect market.jobs[id].invitations.map(it => it.sent_at) == [0, 6, 12][..waves]
+}
+
 test "reserved seats go round the newcomers, even when each wave has one seat" {
   var market = sample_market()
   policy = Policy { wave_size: 1, newcomer_share: 50 }

@@ -10,7 +10,9 @@ h2 { margin-top: 0.5rem; padding-top: 0.75rem; border-top: 1px solid var(--borde
 
 .slider { gap: 0.1rem; }
 .slider input { width: 100%; margin: 0; }
-.slider small { font-size: 0.78rem; line-height: 1.3; }
+.switch { display: grid; grid-template-columns: 1fr auto; align-items: center; gap: 0.1rem 0.5rem; }
+.switch small { grid-column: 1 / -1; }
+.slider small, .switch small { font-size: 0.78rem; line-height: 1.3; }
 .name { display: flex; justify-content: space-between; }
 .name b { color: var(--primary-text); font-variant-numeric: tabular-nums; }
 .idle .name, .idle .name b { color: var(--muted-foreground); }

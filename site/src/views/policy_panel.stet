@@ -137,6 +137,13 @@ view When() {
     is_idle={@current.waves == 1}
     on.set={adopt(Policy { ..@current, hours_between_waves: value })}
   />
+  <Switch
+    label="Skip the wait when nobody's left"
+    hint="The next wave goes at once if no invitation is open."
+    is_on={@current.skips_wait}
+    is_idle={@current.waves == 1}
+    on.set={adopt(Policy { ..@current, skips_wait: value })}
+  />
 }
 
 view Who() {
@@ -197,6 +204,21 @@ view Slider(
       step={step}
       value={setting}
       on.input={on.set(value)}
+    />
+    <small>{hint}</small>
+  </label>
+}
+
+view Switch(label: Str, hint: Str, is_on: Bool, is_idle: Bool, on.set: Bool) {
+  <label class="switch" class.idle={is_idle}>
+    <span class="name">{label}</span>
+    <input
+      type="checkbox"
+      role="switch"
+      aria-label={label}
+      disabled={is_idle}
+      checked={is_on}
+      on.change={on.set(checked)}
     />
     <small>{hint}</small>
   </label>

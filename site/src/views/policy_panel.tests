@@ -1,6 +1,6 @@
 import test_tabs { css, open_tab }
 import ./expected { figures, market_on }
-import ./steps { finish_year, set_careful, tiles }
+import ./steps { finish_year, set_careful, skip_wait, tiles }
 
 with test_tabs
 
@@ -83,4 +83,33 @@ test "the careful year, alone and with one setting fitted to the job" {
   tab.type(slider, percent)
   finish_year(tab)
   expect tiles(tab) == year
+}
+
+test "the careful year, with one switch on" {
+  set_time_limit(180s)
+  tab = open_tab("/")
+  set_careful(tab)
+  tab.click(skip_wait)
+  finish_year(tab)
+  expect tiles(tab) == "90.5%, 3.2 h, 30.6%, 14"
+}
+
+test "a disabled switch keeps its position, and isn't named as a change" {
+  (switch, slider, in_use, idle) = (skip_wait, "Waves, at most", "2", "1")
+  tab = open_tab("/")
+  tab.click("Months")
+  expect tab.is_disabled(switch) and not tab.is_checked(switch)
+  tab.type(slider, in_use)
+  tab.click(switch)
+  expect tab.has_text(css(".changes"), switch)
+  tab.type(slider, idle)
+  expect not tab.has_text(css(".changes"), switch)
+  tab.reload()
+  expect tab.is_disabled(switch) and tab.is_checked(switch)
+  tab.type(slider, in_use)
+  expect not tab.is_disabled(switch) and tab.is_checked(switch)
+  tab.press_in(switch, "space")
+  expect not tab.is_checked(switch)
+  tab.press("n")
+  expect tab.texts(css(".date")) == ["February 1"]
 }

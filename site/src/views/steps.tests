@@ -1,6 +1,8 @@
 // What the lead does at the page, in several tests.
 import test_tabs { BrowserTab, css }
 
+pub const skip_wait = "Skip the wait when nobody's left"
+
 // A policy that meets all four goals in market 1.
 pub fn set_careful(tab: BrowserTab) {
   tab.click("Console decides")
