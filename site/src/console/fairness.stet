@@ -25,10 +25,12 @@ pub spec fn waiting_since(person: Freelancer) -> Int {
   person.record.last_invited_at else person.joined_at
 }
 
-// The rules allow this invitation, and so does the inbox limit.
+// The rules allow this invitation, and so does the inbox limit, unless the job may ignore that.
 pub spec fn is_free(market: Market, id: JobId, policy: Policy, person: PersonId) -> Bool {
   market.may_invite(id, person)
-    and (policy.inbox_limit is not some(limit) or market.inbox_of(person) < limit)
+    and (policy.inbox_limit is not some(limit)
+      or market.inbox_of(person) < limit
+      or (policy.two_skills_ignore_limit and market.jobs[id].brief.skills.second is not none))
 }
 
 // The higher score comes first, and the longer wait breaks a tie.

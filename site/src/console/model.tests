@@ -35,11 +35,12 @@ fn is_free(market: Market, id: Int, person: Int, policy: Policy) -> Bool {
   offered = [profile.skills.main, profile.skills.second else profile.skills.main]
   in_hand = market.jobs.count(other => other.winner == person and other.review is none)
   inbox = invitations_to(market, person).count(it => it.status is :waiting | :proposed)
+  is_exempt = policy.two_skills_ignore_limit and job.brief.skills.second is not none
   market.people[person].departure is none
     and offered.has(job.brief.skills.main)
     and offered.has(job.brief.skills.second else job.brief.skills.main)
     and in_hand < profile.capacity
-    and (policy.inbox_limit is not some(limit) or inbox < limit)
+    and (is_exempt or policy.inbox_limit is not some(limit) or inbox < limit)
     and job.invitations.all(it => it.pick.person != person)
 }
 

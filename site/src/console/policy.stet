@@ -39,6 +39,8 @@ pub data Policy {
   long_scale: LongScale = 100,
   // A job's next wave is due at once if none of its invitations is open.
   skips_wait: Bool = false,
+  // Their invitations still fill inboxes, as other jobs see them.
+  two_skills_ignore_limit: Bool = false,
 }
 
 pub Policy is Json
@@ -57,6 +59,10 @@ pub fn Policy.target_for(self, brief: Brief) -> Target {
     :fixed => :people(scaled.clamp(1, largest_wave))
     :learned => :proposals(scaled)
   }
+}
+
+pub fn Policy.inbox_limit_for(self, brief: Brief) -> InboxLimit? {
+  if @two_skills_ignore_limit and brief.skills.second is not none { none } else { @inbox_limit }
 }
 
 // A number of proposals that's kept in hundredths, such as "1.25" or "2".
@@ -86,6 +92,10 @@ pub fn Policy.describe(self) -> Text {
   if @rush_scale != 100 { parts.push("Rush jobs at {@rush_scale}%") }
   if @long_scale != 100 { parts.push("Long proposals at {@long_scale}%") }
   if @skips_wait and @waves > 1 { parts.push("Skip the wait when nobody's left") }
+  if @two_skills_ignore_limit and @inbox_limit is not none {
+    parts.push("Two-skill jobs ignore the inbox limit")
+  }
+
   "{parts.join(". ")}."
 }
 

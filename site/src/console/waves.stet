@@ -118,6 +118,7 @@ fn is_wave_due(job: Job, policy: Policy, now: Hour) -> Bool {
 }
 
 fn plan_wave(market: Market, id: JobId, policy: Policy) -> List<Pick> {
+  proved require id < market.jobs.size
   claim fairness.is_fair_wave(market, id, policy, result)
 
   seats_taken = market.people.sum(person => person.record.invitations)
@@ -127,6 +128,8 @@ fn plan_wave(market: Market, id: JobId, policy: Policy) -> List<Pick> {
 
 // The best come first. Of two who tie, the one who has waited longer does.
 fn candidates(market: Market, id: JobId, policy: Policy) -> List<Candidate> {
+  proved require id < market.jobs.size
+
   // Everybody who is free is listed once, and nobody else is.
   claim every it in result { is_free(market, id, policy, it.person) }
   claim every person in 0..market.people.size {
@@ -142,11 +145,11 @@ fn candidates(market: Market, id: JobId, policy: Policy) -> List<Candidate> {
   claim is_in_order(result)
   claim every it in result { describes(it, market.people[it.person], policy) }
 
-  inboxes = market.inboxes()
+  (inboxes, inbox_limit) = (market.inboxes(), policy.inbox_limit_for(market.jobs[id].brief))
   var found = List<Candidate>()
   for person, freelancer in market.people {
     if not market.may_invite(id, person) { continue }
-    if policy.inbox_limit is some(limit) and inboxes[person] >= limit { continue }
+    if inbox_limit is some(limit) and inboxes[person] >= limit { continue }
     found.push(Candidate {
       person,
       score: ranking.score(freelancer.record, policy.reply_weight),

@@ -139,6 +139,17 @@ test "somebody whose inbox is at the limit is skipped" {
   expect [0, 1, 2].map(_ => first_wave(edit market, policy)) == [[1], [1], [2]]
 }
 
+test "a two-skill job may ignore the inbox limit, and its invitations still fill inboxes" {
+  var market = Market(0)
+  for _ in 0..2 { _ = join(edit market, samples.design_and_code) }
+  for _ in 0..3 { _ = post(edit market, samples.design_and_code) }
+  one_skill = post(edit market)
+  (ignores, sizes) = each((false, [2, 2, 0]), (true, [2, 2, 2]))
+  send_due_waves(edit market, Policy { inbox_limit: 2, two_skills_ignore_limit: ignores })
+  expect [0, 1, 2].map(id => Int(invited(market, id).size)) == sizes
+  expect invited(market, one_skill) == []
+}
+
 test "a job that nobody can take gets its first wave when somebody joins" {
   var market = Market(0)
   expect first_wave(edit market, Policy {}) == []

@@ -86,6 +86,7 @@ test "a month under any policy keeps the rules" (seed: u16, policy: Policy) {
     expect job.count(:won) == (if job.winner is none { 0 } else { 1 })
     expect (job.closed_at else world.market.now) <= job.brief.deadline
     expect job.waves_sent() <= policy.waves
+    for number in 1..=job.waves_sent() { expect 1 <= job.wave(number).size <= 12 }
     for it in job.invitations {
       profile = world.market.people[it.person()].profile
       offered = [profile.skills.main, profile.skills.second else profile.skills.main]
@@ -96,7 +97,13 @@ test "a month under any policy keeps the rules" (seed: u16, policy: Policy) {
     }
   }
 
-  if policy.inbox_limit is some(limit) { expect world.market.inboxes().all(held => held <= limit) }
+  limit = policy.inbox_limit else return
+  limited = world.market.jobs.filter(
+    job => not policy.two_skills_ignore_limit or job.brief.skills.second is none
+  )
+  for person in 0..world.market.people.size {
+    expect limited.count(job => job.has(person, :waiting) or job.has(person, :proposed)) <= limit
+  }
 }
 
 test "an invitation that gets no answer lapses after just two days, in any market" (

@@ -179,6 +179,13 @@ view Who() {
     most={no_limit}
     on.set={adopt(Policy { ..@current, inbox_limit: policy.InboxLimit.of(value) })}
   />
+  <Switch
+    label="Two-skill jobs ignore the inbox limit"
+    hint="Their invitations still count for other jobs."
+    is_on={@current.two_skills_ignore_limit}
+    is_idle={@current.inbox_limit is none}
+    on.set={adopt(Policy { ..@current, two_skills_ignore_limit: value })}
+  />
 }
 
 view Slider(

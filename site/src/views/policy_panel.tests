@@ -1,6 +1,6 @@
 import test_tabs { css, open_tab }
 import ./expected { figures, market_on }
-import ./steps { finish_year, set_careful, skip_wait, tiles }
+import ./steps { finish_year, ignore_limit, set_careful, skip_wait, tiles }
 
 with test_tabs
 
@@ -87,15 +87,18 @@ test "the careful year, alone and with one setting fitted to the job" {
 
 test "the careful year, with one switch on" {
   set_time_limit(180s)
+  (switch, year) =
+    each((skip_wait, "90.5%, 3.2 h, 30.6%, 14"), (ignore_limit, "91.2%, 3.2 h, 32.0%, 14"))
   tab = open_tab("/")
   set_careful(tab)
-  tab.click(skip_wait)
+  tab.click(switch)
   finish_year(tab)
-  expect tiles(tab) == "90.5%, 3.2 h, 30.6%, 14"
+  expect tiles(tab) == year
 }
 
 test "a disabled switch keeps its position, and isn't named as a change" {
-  (switch, slider, in_use, idle) = (skip_wait, "Waves, at most", "2", "1")
+  (switch, slider, in_use, idle) =
+    each((skip_wait, "Waves, at most", "2", "1"), (ignore_limit, "Inbox limit", "6", "7"))
   tab = open_tab("/")
   tab.click("Months")
   expect tab.is_disabled(switch) and not tab.is_checked(switch)

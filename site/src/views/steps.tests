@@ -2,6 +2,7 @@
 import test_tabs { BrowserTab, css }
 
 pub const skip_wait = "Skip the wait when nobody's left"
+pub const ignore_limit = "Two-skill jobs ignore the inbox limit"
 
 // A policy that meets all four goals in market 1.
 pub fn set_careful(tab: BrowserTab) {
