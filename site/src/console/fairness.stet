@@ -3,7 +3,7 @@
 // judges.
 import ../market/calendar { Hour }
 import ../market/freelancer { Freelancer }
-import ../market/invitation { Invitation, PersonId, Pick, Target }
+import ../market/invitation { Invitation, PersonId, Pick, Target, Wave }
 import ../market/job { Brief, Job, JobId }
 import ../market/market { Market }
 import ./policy { Policy }
@@ -53,9 +53,8 @@ pub spec fn is_sized_for(target: Target, brief: Brief, policy: Policy) -> Bool {
         and (count == 1 or 10_000 * count - 5000 <= exact)
         and (count == 12 or exact < 10_000 * count + 5000)
     }
-    :proposals(aim) =>
-      policy.sizing == :learned
-        and 10_000 * aim - 5000 <= policy.aim * rush * long < 10_000 * aim + 5000
+    :proposals(aim) => policy.sizing == :learned
+      and 10_000 * aim - 5000 <= policy.aim * rush * long < 10_000 * aim + 5000
   }
 }
 
@@ -131,6 +130,16 @@ spec fn keeps_newcomers_seats(market: Market, id: JobId, policy: Policy, picks: 
   }
 }
 
+// What's recorded of a job's next wave is true of these picks. `job` is as it was before them.
+pub spec fn is_true_of(wave: Wave, job: Job, policy: Policy, now: Hour, picks: [Pick]) -> Bool {
+  wave.number == job.waves_sent() + 1
+    and wave.target == policy.target_for(job.brief)
+    and wave.is_short == not is_full(picks, wave.target)
+    and wave.is_early
+      == (job.invitations.last() is some(latest)
+        and now < latest.sent_at + policy.hours_between_waves)
+}
+
 // The invitations that a job has gained.
 pub spec fn gained(before: Job, after: Job) -> [Invitation] {
   after.invitations[min(before.invitations.size, after.invitations.size)..]
@@ -139,10 +148,12 @@ pub spec fn gained(before: Job, after: Job) -> [Invitation] {
 // An open job's first wave is due at once, and each later one after the policy's wait. The policy
 // may skip that wait, if nobody is left to answer and no proposal is standing.
 pub spec fn is_due(job: Job, policy: Policy, now: Hour) -> Bool {
-  is_skipped = policy.skips_wait and every it in job.invitations { it.status is not :waiting | :proposed }
+  is_skipped = policy.skips_wait
+    and every it in job.invitations { it.status is not :waiting | :proposed }
   job.closed_at is none
     and (job.invitations.last() is not some(latest)
-      or (latest.wave < policy.waves and (is_skipped or latest.sent_at + policy.hours_between_waves <= now)))
+      or (latest.wave.number < policy.waves
+        and (is_skipped or latest.sent_at + policy.hours_between_waves <= now)))
 }
 
 // Since `before`, the job has gained no more than twelve invitations. They're all in its next wave,
@@ -154,7 +165,7 @@ pub spec fn gains_one_wave_at_most(before: Market, id: JobId, job: Job, policy: 
     and every it in gained(was, job) {
       is_due(was, policy, before.now)
         and it.status == :waiting
-        and it.wave == (was.invitations.last()?.wave else 0) + 1
+        and it.wave.number == (was.invitations.last()?.wave.number else 0) + 1
         and it.sent_at == before.now
         and (it.pick.seat == :ranked
           or (it.person() < before.people.size and is_new(before.people[it.person()])))

@@ -1,7 +1,7 @@
 // A slow console, written from README.md, that the real one has to agree with. It reads the jobs'
 // history wherever it can, in place of the counts that the records keep.
 import random
-import ../market/invitation { Invitation, Pick, Reply, Seat }
+import ../market/invitation { Invitation, Pick, Reply, Seat, Target, Wave }
 import ../market/market { Market }
 import ../market/samples { code, design, design_and_code, join, post }
 import ./policy { Policy }
@@ -80,13 +80,24 @@ fn send_due_waves(edit market: Market, policy: Policy) {
     if is_early and not (policy.skips_wait and still_open == 0) { continue }
 
     size = size_for(market, id, policy)
-    var expected = 0
+    target: Target = if policy.sizing == :fixed { :people(size) } else { :proposals(size) }
+    var wave = Wave { number: times.size + 1, target, is_early, is_short: false }
+
+    // Whether the wave is short is only known once it has been tried on a copy of the books.
+    var trial = copy market, picks = List<Pick>(), expected = 0
     for _ in 0..(if policy.sizing == :fixed { size } else { 12 }) {
       if policy.sizing == :learned and expected >= size { break }
-      pick = next_pick(market, id, policy) else break
-      expect market.invite(id, pick, times.size + 1)
+      pick = next_pick(trial, id, policy) else {
+        wave.is_short = true
+        break
+      }
+
+      expect trial.invite(id, pick, wave)
+      picks.push(pick)
       expected += pick.chance
     }
+
+    for pick in picks { expect market.invite(id, pick, wave) }
   }
 }
 

@@ -1,7 +1,7 @@
 // Decides when a job gets its next wave of invitations, how large that is, and who is in it.
 import ../market/calendar { Hour }
 import ../market/freelancer { Freelancer }
-import ../market/invitation { Invitation, Percent, PersonId, Pick, Seat, Target }
+import ../market/invitation { Invitation, Percent, PersonId, Pick, Seat, Target, Wave }
 import ../market/job { Job, JobId }
 import ../market/market { Market }
 import ./fairness {
@@ -25,7 +25,7 @@ pub fn send_due_waves(edit market: Market, policy: Policy) {
 
   // Whatever makes a wave due, none goes out beyond the most that the policy allows.
   claim every id, job in old market.jobs {
-    every it in gained(job, market.jobs[id]) { it.wave <= policy.waves }
+    every it in gained(job, market.jobs[id]) { it.wave.number <= policy.waves }
   }
 
   // A wave that's due is held back only if nobody is free.
@@ -67,15 +67,16 @@ fn send_wave(edit market: Market, id: JobId, policy: Policy) {
     gained(old market.jobs[id], market.jobs[id]).map(it => it.pick),
   )
   claim every it in gained(old market.jobs[id], market.jobs[id]) {
-    it.wave == old market.jobs[id].waves_sent() + 1
+    seated = gained(old market.jobs[id], market.jobs[id]).map(other => other.pick)
+    fairness.is_true_of(it.wave, old market.jobs[id], policy, market.now, seated)
       and it.sent_at == market.now
       and it.status == :waiting
   }
 
   claim market.jobs[id].invitations.starts_with(old market.jobs[id].invitations)
 
-  wave = market.jobs[id].waves_sent() + 1
   picks = plan_wave(market, id, policy)
+  wave = next_wave(market.jobs[id], policy, market.now, picks)
   for at, pick in picks {
     invariant only_invites(old market, market)
     invariant every other, job in old market.jobs { other == id or market.jobs[other] == job }
@@ -112,9 +113,25 @@ spec fn only_invites(before: Market, after: Market) -> Bool {
 // If nobody is free, the wave stays due, and goes out as soon as somebody is.
 fn is_wave_due(job: Job, policy: Policy, now: Hour) -> Bool {
   latest = job.invitations.last() else return true
-  if latest.wave >= policy.waves { return false }
-  now - latest.sent_at >= policy.hours_between_waves
+  if latest.wave.number >= policy.waves { return false }
+  has_waited(job, policy, now)
     or (policy.skips_wait and not job.invitations.any(it => it.is_open()))
+}
+
+fn has_waited(job: Job, policy: Policy, now: Hour) -> Bool {
+  latest = job.invitations.last() else return true
+  now - latest.sent_at >= policy.hours_between_waves
+}
+
+// This goes on the books with the wave, since the policy may have changed by the time it's read.
+fn next_wave(job: Job, policy: Policy, now: Hour, picks: [Pick]) -> Wave {
+  target = policy.target_for(job.brief)
+  Wave {
+    number: job.waves_sent() + 1,
+    target,
+    is_early: not has_waited(job, policy, now),
+    is_short: not is_enough(picks, target),
+  }
 }
 
 fn plan_wave(market: Market, id: JobId, policy: Policy) -> List<Pick> {

@@ -70,7 +70,7 @@ test "later waves wait their turn, reach new people, and stop at the limit" {
     market.tick()
   }
 
-  sent = market.jobs[id].invitations.map(it => (Int(it.person()), it.wave, it.sent_at))
+  sent = market.jobs[id].invitations.map(it => (Int(it.person()), it.wave.number, it.sent_at))
   expect sent == [(1, 1, 0), (2, 2, 12), (3, 3, 24)]
 }
 
@@ -88,6 +88,7 @@ test "the wait is skipped once nobody's left, and the next one runs from the ear
   }
 
   expect market.jobs[id].invitations.map(it => it.sent_at) == [0, 12, 36]
+  expect market.jobs[id].invitations.map(it => it.wave.is_early) == [false, true, false]
 }
 
 test "early waves count toward the most that a job may have" {
@@ -101,6 +102,40 @@ test "early waves count toward the most that a job may have" {
   }
 
   expect market.jobs[id].invitations.map(it => it.sent_at) == [0, 6, 12][..waves]
+}
+
+test "a wave is short if it runs out of people before its target, but never at twelve" {
+  (people, policy, is_short) = each(
+    (6, Policy {}, true),
+    (7, Policy {}, false),
+    (4, Policy { sizing: :learned, aim: 200 }, true),
+    (5, Policy { sizing: :learned, aim: 200 }, false),
+    (11, Policy { sizing: :learned, aim: 300, rush_scale: 300 }, true),
+    (12, Policy { sizing: :learned, aim: 300, rush_scale: 300 }, false),
+  )
+  var market = Market(0)
+  for _ in 0..people { _ = join(edit market) }
+  id = post(edit market, days: 2)
+  send_due_waves(edit market, policy)
+  expect market.jobs[id].invitations.map(it => it.wave.is_short) == List.filled(people, is_short)
+}
+
+test "a new percentage sizes an open job's next wave, and leaves its last one as it was" {
+  var market = sample_market()
+  id = post(edit market, days: 2)
+  for rush_scale in [100, 300] {
+    send_due_waves(edit market, Policy {
+      wave_size: 1,
+      waves: 2,
+      hours_between_waves: 6,
+      rush_scale,
+    })
+
+    market.tick()
+  }
+
+  expect market.jobs[id].invitations.map(it => it.wave.target)
+    == [:people(1), :people(3), :people(3), :people(3)]
 }
 
 test "reserved seats go round the newcomers, even when each wave has one seat" {

@@ -14,6 +14,10 @@ pub data Pick { person: PersonId, seat: Seat, chance: Percent }
 // What a wave is sized for: a number of people, or an aim in hundredths of a proposal.
 pub type Target = people(Int) | proposals(Int)
 
+// A wave as it went out. It was early if it skipped some of the wait, and short if it ran out of
+// people before it reached its target.
+pub data Wave { number: Int, target: Target, is_early: Bool, is_short: Bool }
+
 pub table Status | is_open: Bool | label: Str {
   waiting        | true          | "Waiting for an answer"
   proposed       | true          | "Sent a proposal"
@@ -32,7 +36,7 @@ pub const time_to_answer = 2 * calendar.day
 
 pub data Invitation {
   pick: Pick,
-  wave: Int,
+  wave: Wave,
   sent_at: Hour,
   status: Status = :waiting,
   closed_at: Hour? = none,

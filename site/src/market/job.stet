@@ -1,6 +1,6 @@
 // One job and its invitations, from the day that it's posted until it's delivered or lost.
 import ./calendar { Hour }
-import ./invitation { Invitation, PersonId, Pick, Reply, Status }
+import ./invitation { Invitation, PersonId, Pick, Reply, Status, Wave }
 import ./skill { Skills }
 
 // A job's place in the market's list of jobs.
@@ -68,13 +68,13 @@ pub fn Job.has(self, person: PersonId, status: Status) -> Bool {
 
 pub fn Job.count(self, status: Status) -> Int { @invitations.count(it => it.status == status) }
 
-pub fn Job.waves_sent(self) -> Int { @invitations.last()?.wave else 0 }
+pub fn Job.waves_sent(self) -> Int { @invitations.last()?.wave.number else 0 }
 
 pub fn Job.wave(self, number: Int) -> List<Invitation> {
-  @invitations.filter(it => it.wave == number)
+  @invitations.filter(it => it.wave.number == number)
 }
 
-pub fn Job.invite(edit self, pick: Pick, wave: Int, now: Hour) {
+pub fn Job.invite(edit self, pick: Pick, wave: Wave, now: Hour) {
   proved require @is_open() and not @has_invited(pick.person)
 
   @invitations.push(Invitation { pick, wave, sent_at: now })

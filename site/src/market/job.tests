@@ -1,3 +1,5 @@
+import ./samples { plain_wave }
+
 // A job with five people in its first wave. Two have proposed, one has declined and one has lapsed.
 fn contested_job() -> Job {
   var job = Job(Brief {
@@ -11,7 +13,7 @@ fn contested_job() -> Job {
 
   for person in 0..5 {
     if job.is_open() and not job.has_invited(person) {
-      job.invite(Pick { person, seat: :ranked, chance: 50 }, 1, 0)
+      job.invite(Pick { person, seat: :ranked, chance: 50 }, plain_wave, 0)
     }
   }
 

@@ -2,7 +2,7 @@
 // break. Nothing in this folder knows anybody's hidden talent.
 import ./calendar { Hour }
 import ./freelancer { Departure, Freelancer, Profile, Reason }
-import ./invitation { PersonId, Pick, Reply }
+import ./invitation { PersonId, Pick, Reply, Wave }
 import ./job { Brief, Job, JobId, Stars }
 import ./record
 
@@ -55,6 +55,8 @@ pub type Market {
   claim every method except [tick] { @now == old @now }
   // A job is awarded once. After it has closed, its winner and its invitations never change.
   claim every method { keeps_closed_jobs((old self).jobs, @jobs) }
+  // What a wave was sized for, and whether it was early or short, never changes once it's out.
+  claim every method { keeps_waves((old self).jobs, @jobs) }
 
 spec fn keeps_profiles_and_briefs(before: Market, after: Market) -> Bool {
   before.people.size <= after.people.size
@@ -94,6 +96,13 @@ pub spec fn keeps_closed_jobs(before: [Job], after: [Job]) -> Bool {
         and after[id].closed_at == job.closed_at
         and after[id].invitations == job.invitations
     }
+  }
+}
+
+pub spec fn keeps_waves(before: [Job], after: [Job]) -> Bool {
+  before.size <= after.size and every id, job in before {
+    job.invitations.size <= after[id].invitations.size
+      and every at, it in job.invitations { after[id].invitations[at].wave == it.wave }
   }
 }
 
@@ -145,7 +154,7 @@ pub fn Market.may_invite(self, id: JobId, person: PersonId) -> Bool {
 }
 
 // Returns false, and sends nothing, if the rules don't allow this invitation.
-pub fn Market.invite(edit self, id: JobId, pick: Pick, wave: Int) -> Bool {
+pub fn Market.invite(edit self, id: JobId, pick: Pick, wave: Wave) -> Bool {
   claim result == (old self).may_invite(id, pick.person)
   claim if result { @jobs[id].has(pick.person, :waiting) } else { identical(self, old self) }
 

@@ -1,6 +1,6 @@
 // Small markets for tests to start from.
 import ./freelancer { Profile }
-import ./invitation { PersonId, Pick, Reply }
+import ./invitation { PersonId, Pick, Reply, Wave }
 import ./job { Brief, JobId, Stars }
 import ./market { Market }
 import ./skill { Skills }
@@ -9,12 +9,19 @@ pub const design = Skills { main: :design }
 pub const code = Skills { main: :code }
 pub const design_and_code = Skills { main: :design, second: :code }
 
+pub const plain_wave = Wave { number: 1, target: :people(1), is_early: false, is_short: false }
+
 pub fn join(edit market: Market, skills: Skills = design, capacity: Size = 1) -> PersonId {
   market.join(Profile { name: "Person {market.people.size}", skills, capacity })
   market.people.size - 1
 }
 
-pub fn post(edit market: Market, skills: Skills = design, proposal_hours: Int = 2, days: Int = 4) -> JobId {
+pub fn post(
+  edit market: Market,
+  skills: Skills = design,
+  proposal_hours: Int = 2,
+  days: Int = 4,
+) -> JobId {
   market.post(Brief {
     title: "Logo",
     client: "Acme",
@@ -27,8 +34,8 @@ pub fn post(edit market: Market, skills: Skills = design, proposal_hours: Int = 
   market.jobs.size - 1
 }
 
-pub fn invite(edit market: Market, job: JobId, person: PersonId) -> Bool {
-  market.invite(job, Pick { person, seat: :ranked, chance: 50 }, 1)
+pub fn invite(edit market: Market, job: JobId, person: PersonId, wave: Wave = plain_wave) -> Bool {
+  market.invite(job, Pick { person, seat: :ranked, chance: 50 }, wave)
 }
 
 pub fn ask(edit market: Market, job: JobId, person: PersonId, reply: Reply = :proposal) {

@@ -1,3 +1,4 @@
+import ../market/samples
 import ../market/invitation { Pick }
 
 const usual = Nature { talent: 0.5, keenness: 0.5, attention: 0.5, tolerance: 10, patience: 240 }
@@ -5,7 +6,11 @@ const usual = Nature { talent: 0.5, keenness: 0.5, attention: 0.5, tolerance: 10
 fn crowd_of(natures: [Nature]) -> Crowd { Crowd { dice: Dice { seed: 1 }, natures: copy natures } }
 
 fn invitation_to(person: PersonId) -> Invitation {
-  Invitation { pick: Pick { person, seat: :ranked, chance: 50 }, wave: 1, sent_at: 0 }
+  Invitation {
+    pick: Pick { person, seat: :ranked, chance: 50 },
+    wave: samples.plain_wave,
+    sent_at: 0,
+  }
 }
 
 test "over many jobs, each person's reviews come to the stars that their talent deserves" {

@@ -3,7 +3,7 @@ import ../console/policy { Policy }
 import ../console/waves
 import ../market/calendar { Hour }
 import ../market/invitation { Invitation }
-import ../market/market { Market, keeps_closed_jobs }
+import ../market/market { Market, keeps_closed_jobs, keeps_waves }
 import ./clients
 import ./crowd { Crowd }
 import ./dice { Dice }
@@ -19,6 +19,8 @@ pub type World { dice: Dice, pub readonly crowd: Crowd, pub readonly market: Mar
   claim lapses_on_time(@market)
   // No step reopens a job or changes its winner, as it could by putting back a copy of the books.
   claim every method { keeps_closed_jobs((old self).market.jobs, @market.jobs) }
+  // Nor does one rewrite a wave that has gone out, whatever policy it's given.
+  claim every method { keeps_waves((old self).market.jobs, @market.jobs) }
   // There is one hidden nature for each person on the books.
   claim @crowd.size() == @market.people.size
 

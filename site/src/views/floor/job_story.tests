@@ -30,7 +30,7 @@ test "a job's story follows it to the end, even once it has left the floor" {
   tab.click(css("#job-{id}"))
 
   invited = market.jobs[id].invitations
-  first = invited.filter(it => it.wave == 1)
+  first = invited.filter(it => it.wave.number == 1)
   expected = F64(first.sum(it => it.pick.chance)) / 100.0
   expect tab.texts(css(".who b")) == invited.map(it => market.people[it.pick.person].profile.name)
   expect tab.texts(css(".story h3 small"))[0]
