@@ -72,11 +72,18 @@ pub fn proposals_text(hundredths: Int) -> Text {
 
 expect [50, 125, 200].map(aim => proposals_text(aim)) == ["0.5", "1.25", "2"]
 
+pub fn target_text(target: Target) -> Text {
+  match target {
+    :people(count) => count.with_noun("person", "people")
+    :proposals(aim) => "{proposals_text(aim)} {if aim == 100 { "proposal" } else { "proposals" }}"
+  }
+}
+
 // The policy in a sentence or two.
 pub fn Policy.describe(self) -> Text {
   size = match @sizing {
-    :fixed => @wave_size.with_noun("person", "people")
-    :learned => "enough people for {proposals_text(@aim)} {if @aim == 100 { "proposal" } else { "proposals" }}"
+    :fixed => target_text(:people(@wave_size))
+    :learned => "enough people for {target_text(:proposals(@aim))}"
   }
 
   var parts: List<Text> = [

@@ -3,6 +3,7 @@
 header { display: flex; flex-wrap: wrap; align-items: baseline; justify-content: space-between; gap: 0 0.5rem; }
 h2 { font-size: 1.25rem; }
 .facts { margin: 0.2rem 0 0; color: var(--muted-foreground); font-size: 0.85rem; }
+.facts b { color: var(--foreground); font-weight: 600; }
 
 h3 {
   display: flex;

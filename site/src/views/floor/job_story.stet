@@ -1,6 +1,7 @@
 // One job in full: whom each wave invited, what the console expected, and what came of it.
 import icons { Icon }
 import ../../console/policy
+import ../../figures/loss
 import ../../figures/tally
 import ../../market/calendar
 import ../../market/invitation { Invitation }
@@ -18,8 +19,12 @@ pub view JobStory(job: Job, on.close) {
       <h2>{job.brief.title}</h2>
       <Outcome job={job}/>
     </header>
+    if loss.of(job) is some(reason) {
+      <p class="facts reason"><b>"{reason.label}."</b> " {reason.meaning}"</p>
+    }
     <p class="facts">
-      "{job.brief.client} needs {job.brief.skills.label()}. A proposal takes {job.brief.proposal_hours} h"
+      "{job.brief.client} needs {job.brief.skills.label()}, and allows {job.brief.days_allowed()} days. "
+      "A proposal takes {job.brief.proposal_hours} h"
       if job.count(:unpaid) > 0 { ", and {tally.unpaid_hours(job)} h went unpaid." } else { "." }
       if job.review is some(stars) { " The work got {stars.with_noun("star", "stars")}." }
     </p>
@@ -42,6 +47,11 @@ view Wave(number: Int, invited: [Invitation]) {
     "Wave {number}, {calendar.date(first.sent_at)}"
     <small>"{invited.size} invited, proposals expected: {expected}"</small>
   </h3>
+  <p class="facts sizing">
+    "Sized for {policy.target_text(first.wave.target)}."
+    if first.wave.is_early { " " <b>"Went out early."</b> }
+    if first.wave.is_short { " " <b>"Went out short."</b> }
+  </p>
   <ul>
     for it in invited key it.pick.person {
       <li>

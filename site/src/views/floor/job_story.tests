@@ -1,4 +1,5 @@
-import test_tabs { css, open_tab }
+import test_tabs { css, open_tab, wait }
+import ../../console/policy { Policy }
 import ../../console/preset { Preset }
 import ../expected { market_on }
 
@@ -68,4 +69,36 @@ test "a closed job's story adds up the hours that went unpaid" {
     css(".facts"),
     "takes {hours} h, and {hours * jobs[id].count(:unpaid)} h went unpaid.",
   )
+}
+
+test "a story gives the days allowed and what its wave was sized for" {
+  chosen = Policy { rush_scale: 150, long_scale: 50 }
+  (days, hours, people) = each((2, 1, 11), (2, 3, 5), (4, 3, 4), (3, 1, 7))
+  tab = open_tab("/")
+  tab.type("Rush jobs", "150")
+  tab.type("Long proposals", "50")
+  tab.click("Start the year")
+  wait(6500ms)
+  tab.click("Pause")
+  id = market_on(4, chosen).jobs.find_last_where(
+    job => job.brief.deadline - job.brief.posted_at == 24 * days
+      and job.brief.proposal_hours == hours
+  ) else panic("there's no such job")
+  tab.click(css("#job-{id}"))
+  expect tab.has_text(css(".story"), "allows {days} days. A proposal takes {hours} h")
+  expect tab.texts(css(".sizing"))[0].starts_with("Sized for {people} people.")
+}
+
+test "a story on the floor gains its reason when the client leaves" {
+  tab = open_tab("/")
+  tab.type("People in a wave", "1")
+  tab.click("Next month")
+  (before, after) = (market_on(30, Policy { wave_size: 1 }), market_on(60, Policy { wave_size: 1 }))
+  id = before.open_jobs().last_where(id => after.jobs[id].count(:declined) == 1)
+    else panic("nobody declined")
+  tab.click(css("#job-{id}"))
+  expect tab.count(css(".reason")) == 0
+  tab.click("Next month")
+  expect tab.texts(css(".reason b")) == ["No proposal."]
+  expect tab.texts(css(".sizing")) == ["Sized for 1 person."]
 }
