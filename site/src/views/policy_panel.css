@@ -11,6 +11,8 @@ h2 { margin-top: 0.5rem; padding-top: 0.75rem; border-top: 1px solid var(--borde
 .slider { gap: 0.1rem; }
 .slider input { width: 100%; margin: 0; }
 .switch { display: grid; grid-template-columns: 1fr auto; align-items: center; gap: 0.1rem 0.5rem; }
+.switch .name { grid-area: 1 / 1; }
+.switch input { grid-area: 1 / 2; margin: 0; }
 .switch small { grid-column: 1 / -1; }
 .slider small, .switch small { font-size: 0.78rem; line-height: 1.3; }
 .name { display: flex; justify-content: space-between; }
@@ -25,7 +27,7 @@ h2 { margin-top: 0.5rem; padding-top: 0.75rem; border-top: 1px solid var(--borde
   .opener { display: inline-flex; }
 }
 
-/* The controls stay in view beside a long tab, if the window is tall enough for all of them. */
+/* The controls stay in view beside a long tab, and scroll by themselves if they don't all fit. */
 @media (min-width: 75rem) and (min-height: 53rem) {
-  aside fieldset { position: sticky; top: 5.5rem; }
+  aside { position: sticky; top: 4.6rem; height: calc(100dvh - 4.6rem); overflow-y: auto; }
 }

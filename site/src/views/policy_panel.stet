@@ -139,7 +139,7 @@ view When() {
   />
   <Switch
     label="Skip the wait when nobody's left"
-    hint="The next wave goes at once if no invitation is open."
+    hint="Sends the next at once if no invitation is open."
     is_on={@current.skips_wait}
     is_idle={@current.waves == 1}
     on.set={adopt(Policy { ..@current, skips_wait: value })}
