@@ -60,6 +60,12 @@ h2, h3 { margin: 0; }
   .console > main { padding: 0.75rem 0.75rem 5rem; }
 }
 
+/* All five tabs stay in view on a phone. */
+@media (max-width: 40rem) {
+  [role="tablist"] { flex-wrap: wrap; justify-content: space-between; gap: 0 0.4rem; }
+  [role="tab"] { font-size: 0.85rem; }
+}
+
 /* These classes are named for an invitation's status, a person's standing or why they left, and set its color. */
 .waiting { --tone: var(--waiting); }
 .proposed { --tone: var(--proposed); }

@@ -4,6 +4,7 @@ import widgets/tooltips
 import ./session
 import ./views/floor/floor { Floor }
 import ./views/help { Help }
+import ./views/jobs/jobs_tab { JobsTab }
 import ./views/months_tab { MonthsTab }
 import ./views/people/people_tab { PeopleTab }
 import ./views/policy_panel { PolicyPanel }
@@ -14,6 +15,7 @@ import ./views/top_bar { TopBar }
 table Tab   | label: Str {
   floor     | "Floor"
   months    | "Months"
+  jobs      | "Jobs"
   people    | "Freelancers"
   rehearsal | "How many is enough?"
 }
@@ -65,6 +67,7 @@ view Page() {
         match @open {
           :floor => <Floor key={session.attempt}/>
           :months => <MonthsTab/>
+          :jobs => <JobsTab/>
           :people => <PeopleTab/>
           :rehearsal => <RehearsalTab/>
         }

@@ -109,7 +109,7 @@ test "on a phone, every tab fits and the policy opens in a sheet" {
   tab.click("Done")
   tab.click("Next month")
   expect tab.texts(css(".tile .goal"))[1] == "Off goal: 3.5 h or less"
-  for name in ["Freelancers", "How many is enough?", "Floor", "Months"] {
+  for name in ["Freelancers", "How many is enough?", "Jobs", "Floor", "Months"] {
     tab.click(name)
     expect not tab.overflows_horizontally(css("html"))
   }

@@ -14,6 +14,15 @@ pub fn set_careful(tab: BrowserTab) {
   tab.type("Inbox limit", "1")
 }
 
+// The careful policy, fitted to the job with all four settings.
+pub fn set_tailored(tab: BrowserTab) {
+  set_careful(tab)
+  tab.type("Proposals to aim for", "100")
+  tab.type("Rush jobs", "200")
+  tab.type("Long proposals", "75")
+  for switch in [skip_wait, ignore_limit] { tab.click(switch) }
+}
+
 // Plays to the year's end, and closes the report.
 pub fn finish_year(tab: BrowserTab) {
   while not tab.is_disabled("Next month") { tab.click("Next month") }

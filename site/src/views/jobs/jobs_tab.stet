@@ -1,0 +1,20 @@
+// Which kinds of job the policy fails, and why.
+import ../../session
+import ./kinds_table { KindsTable }
+
+pub view JobsTab() {
+  <div class="tab-intro">
+    <p>
+      "These are the jobs that closed "
+      if session.now == 0 {
+        "last December, before you took over."
+      } else if session.is_over {
+        "this year."
+      } else {
+        "so far this year."
+      }
+      " The last three counts are the lost jobs, by reason."
+    </p>
+  </div>
+  <KindsTable/>
+}
