@@ -1,6 +1,10 @@
 // Why a client left without hiring anyone. It's read from the job alone, and never from the policy.
-import ../market/job { Job }
-import ../market/market { keeps_closed_jobs }
+import ../market/calendar { Hour }
+import ../market/job { Job, JobId }
+import ../market/market { Market, keeps_closed_jobs }
+import ./tally { Period }
+
+const most_listed = 20
 
 pub table Loss | label: Str            | meaning: Str {
   too_few_free | "Too few people free" | "Nobody was invited, or a wave went out short for lack of people."
@@ -35,4 +39,47 @@ pub proof fn reason_never_changes(before: [Job], after: [Job], id: Size) {
   require before[id].closed_at is not none
 
   claim of(after[id]) == of(before[id])
+}
+
+pub data LostJob { key id: JobId, at: Hour, reason: Loss }
+
+// The period's latest lost jobs. The latest comes first, and the newer job breaks a tie.
+pub fn latest(market: Market, period: Period) -> List<LostJob> {
+  claim result.size
+    == min(20, market.jobs.count(job => period.has(job.closed_at) and job.winner is none))
+  claim every it in result {
+    it.id < market.jobs.size
+      and market.jobs[it.id].closed_at == it.at
+      and period.has(it.at)
+      and of(market.jobs[it.id]) == it.reason
+  }
+
+  claim every later in 0..result.size {
+    every earlier in 0..later {
+      comes_before(result[earlier], result[later].at, result[later].id)
+    }
+  }
+
+  // No job that's left out was lost later than one that's listed.
+  claim every id, job in market.jobs {
+    if job.closed_at is some(at) and period.has(at) and job.winner is none {
+      (any it in result { it.id == id }) or every it in result { comes_before(it, at, id) }
+    }
+  }
+
+  var lost = List<LostJob>()
+  for id, job in market.jobs {
+    at = job.closed_at else continue
+    if not period.has(at) { continue }
+    reason = of(job) else continue
+    lost.push(LostJob { id, at, reason })
+  }
+
+  lost.sort_by(it => (-it.at, -it.id))
+  lost.truncate(most_listed)
+  lost
+}
+
+spec fn comes_before(it: LostJob, at: Hour, id: Int) -> Bool {
+  it.at > at or (it.at == at and it.id > id)
 }

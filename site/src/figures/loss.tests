@@ -1,5 +1,4 @@
 import ../market/invitation { Wave }
-import ../market/market { Market }
 import ../market/samples { ask, invite, join, plain_wave, post }
 
 test "a lost job has the first reason that fits, and an open or a filled one has none" {
@@ -30,4 +29,20 @@ test "a proposal was still sent, even if another job then took its writer's last
   expect market.award(won, ana)
   market.lose(lost)
   expect of(market.jobs[lost]) == :none_chosen
+}
+
+test "the twenty latest lost jobs go by when they closed, and then by which is newer" {
+  var market = Market(-6)
+  for _ in 0..25 { _ = post(edit market) }
+  market.lose(24)
+  market.tick()
+  for id in [3, 22, 23] { market.lose(id) }
+  market.tick()
+  for id in [0, 1] { market.lose(id) }
+  expect latest(market, tally.month(0)).map(it => Int(it.id)) == [1, 0, 23, 22, 3]
+  expect latest(market, tally.month(-1)) == [LostJob { id: 24, at: -6, reason: :too_few_free }]
+
+  for id in 4..20 { market.lose(id) }
+  listed = latest(market, tally.month(0)).map(it => Int(it.id))
+  expect listed.size == 20 and listed[0] == 19 and listed[16..] == [1, 0, 23, 22]
 }

@@ -32,7 +32,7 @@ pub view Floor() {
     </figure>
     <section id="jobs" class="jobs panel" aria-label="Jobs" tabindex="-1">
       if @chosen is some(id) {
-        <JobStory job={session.market.jobs[id]} on.close={close_story(id)}/>
+        <JobStory job={session.market.jobs[id]} back="All jobs" on.close={close_story(id)}/>
       } else {
         if session.now == 0 { <Briefing/> }
         <JobList stands={@stands} on.choose={choose(value)} on.point={@pointed_at = value}/>

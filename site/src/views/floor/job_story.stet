@@ -9,11 +9,12 @@ import ../../market/job { Job }
 import ../../session
 import ./job_list { Outcome }
 
-pub view JobStory(job: Job, on.close) {
+// `back` names the list that closing the story returns to.
+pub view JobStory(job: Job, back: Str, on.close) {
   <article class="story">
     <button class="ghost small" autofocus on.click={on.close()}>
       <Icon name={icons.arrow_left}/>
-      "All jobs"
+      {back}
     </button>
     <header>
       <h2>{job.brief.title}</h2>

@@ -1,6 +1,7 @@
 // Which kinds of job the policy fails, and why.
 import ../../session
 import ./kinds_table { KindsTable }
+import ./lost_list { LostList }
 
 pub view JobsTab() {
   <div class="tab-intro">
@@ -17,4 +18,5 @@ pub view JobsTab() {
     </p>
   </div>
   <KindsTable/>
+  <LostList key={session.attempt}/>
 }
