@@ -103,7 +103,9 @@ pub fn text(it: Measure, sum: Tally, current: Policy) -> Text {
   found = remedy(it, sum)
   labels = found.advised(current).map(move => move.label)
   if labels.is_empty() {
-    "No setting goes further to {found.purpose}."
+    // Other settings may still help, so this speaks only of the three.
+    [first, second, third] = found.moves
+    "These three moves are at their ends: {first.label}, {second.label} and {third.label}."
   } else {
     "To {found.purpose}, try {labels.join(" or ")}."
   }

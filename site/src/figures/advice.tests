@@ -9,13 +9,13 @@ test "each goal's third move comes up when an earlier one has run out" {
     == "To spread the work, try a tighter inbox limit or larger waves."
 }
 
-test "when no move is left, the advice says so" {
+test "when no move is left, the advice says only that those three are at their ends" {
   expect text(:filled, Tally {}, Policy { waves: 4, wave_size: 12 })
-    == "No setting goes further to bring in more proposals."
+    == "These three moves are at their ends: more waves, larger waves and a looser inbox limit."
   expect text(:unpaid, Tally {}, Policy { sizing: :learned, aim: 25 })
-    == "No setting goes further to ask for fewer proposals."
+    == "These three moves are at their ends: smaller waves, a longer wait between waves and fewer waves."
   expect text(:departures, Tally {}, Policy { wave_size: 12, newcomer_share: 50, inbox_limit: 1 })
-    == "No setting goes further to spread the work."
+    == "These three moves are at their ends: a tighter inbox limit, more seats for newcomers and larger waves."
 }
 
 test "departures call for fewer proposals only if more were worn out than gave up waiting" {
