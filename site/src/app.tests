@@ -145,3 +145,12 @@ test "a job's story, the aim's hint and the help say what the proposals expected
   tab.click("How it works")
   expect tab.has_text(css(".help"), caveat)
 }
+
+test "the help explains the settings that fit the job, and the reasons for losing one" {
+  tab = open_tab("/")
+  tab.click("How it works")
+  expect tab.texts(css(".help li b")) == [
+    "Rush jobs", "Long proposals", "Skip the wait when nobody's left",
+    "Two-skill jobs ignore the inbox limit", "Too few people free.", "No proposal.", "None chosen.",
+  ]
+}

@@ -1,6 +1,8 @@
 // How the console and the simulation work, for whoever wants to check them.
 import widgets/dialog
+import ../console/policy
 import ../console/ranking
+import ../figures/loss { Loss }
 import ../market/record
 
 pub view Help(children: view(), on.close) {
@@ -21,6 +23,26 @@ pub view Help(children: view(), on.close) {
       "The figure for proposals expected assumes that everyone has time to answer. A job often "
       "closes sooner, so fewer arrive, but nobody is marked down for a quick client."
     </p>
+    <h3>"Fitting the invitations to the job"</h3>
+    <ul>
+      <li><b>"Rush jobs"</b> " scales every wave of a job whose client allows two days in all."</li>
+      <li><b>"Long proposals"</b> " scales every wave of a job whose proposal takes three hours."</li>
+      <li>
+        <b>"Skip the wait when nobody's left"</b>
+        " sends a job's next wave at once if none of its invitations is open. A standing proposal is "
+        "open. The early wave counts toward “Waves, at most”, and the next wait runs from it."
+      </li>
+      <li>
+        <b>"Two-skill jobs ignore the inbox limit"</b>
+        " lets them invite people whose inboxes are full. Their invitations still fill inboxes as "
+        "other jobs see them."
+      </li>
+    </ul>
+    <p>
+      "The percentages scale the fixed number or the aim, and multiply when both apply. The result "
+      "is rounded once, to hundredths of a proposal or to whole people, and a wave has from 1 to "
+      "{policy.largest_wave}. The first switch needs more than one wave, and the second an inbox limit."
+    </p>
     <h3>"What it never does"</h3>
     <ul>
       <li>"Invite somebody who lacks a required skill, or who is fully booked."</li>
@@ -34,6 +56,11 @@ pub view Help(children: view(), on.close) {
       "Clients read proposals once a day, favor good reviews, and get less choosy as their deadline "
       "nears. All of this is made up, and isn't fitted to any real marketplace."
     </p>
+    <h3>"Why a job is lost"</h3>
+    <p>"Each lost job has the first of these reasons that fits."</p>
+    <ul>
+      for reason in Loss.all { <li><b>"{reason.label}."</b> " {reason.meaning}"</li> }
+    </ul>
     <h3>"Keys"</h3>
     children()
     <p>
