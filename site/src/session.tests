@@ -1,5 +1,6 @@
 import test_tabs { BrowserTab, css, open_tab, wait }
 import ./console/preset { Preset }
+import ./views/steps { finish_year, is_fitted, set_careful, set_tailored, tiles }
 
 with test_tabs
 
@@ -96,4 +97,47 @@ test "months that couldn't be saved aren't undone by the older save" {
   tab.show()
   tab.click("Next month")
   expect tab.texts(css(".date")) == ["April 1"]
+}
+
+test "settings fitted to the job in July reach the other tabs, the log and the next year" {
+  set_time_limit(180s)
+  (tab, following) = (open_tab("/"), open_tab("/"))
+  set_careful(tab)
+  for _ in 0..6 { tab.click("Next month") }
+  set_tailored(tab)
+  finish_year(tab)
+  for it in [tab, following, open_tab("/")] {
+    expect tiles(it) == "90.7%, 3.0 h, 29.7%, 16" and is_fitted(it)
+  }
+
+  tab.click("Months")
+  shared = "1 d apart. Ranked 20% by replies. 20% of seats for newcomers. Inbox limit of 1."
+  expect tab.texts(css(".changes :is(dt, dd)")) == [
+    "January 1",
+    "Up to 4 waves of enough people for 1.25 proposals, {shared}",
+    "July 1",
+    "Up to 4 waves of enough people for 1 proposal, {shared} Rush jobs at 200%. Long proposals at 75%. "
+      + "Skip the wait when nobody's left. Two-skill jobs ignore the inbox limit.",
+  ]
+
+  tab.click("Year's report")
+  tab.click("Try this market again")
+  expect tab.texts(css(".date")) == ["January 1"] and is_fitted(tab)
+  expect tab.texts(css(".slider b")) == ["1", "200%", "75%", "4", "1 d", "20%", "20%", "1"]
+}
+
+test "a policy that was saved before the settings for the job has them all off" {
+  set_time_limit(120s)
+  careful = `"sizing":"learned","wave_size":7,"aim":125,"waves":4,"hours_between_waves":24,`
+    + `"newcomer_share":20,"inbox_limit":1,"reply_weight":20`
+  tab = open_tab("/")
+  tab.store(
+    :local,
+    "offers.diary",
+    `{"seed":1,"changes":[{"at":0,"policy":{` + careful + `}}],"now":8640}`,
+  )
+  tab.reload()
+  expect tiles(tab) == "90.2%, 3.2 h, 28.6%, 16"
+  expect tab.texts(css(".slider b"))[1..3] == ["100%", "100%"]
+  expect tab.count(css(".switch input")) == 2 and tab.count(css(".switch :checked")) == 0
 }

@@ -1,5 +1,6 @@
 import test_tabs { BrowserTab, css, open_tab, role, wait }
 import ./expected { figures, market_on, tips }
+import ./steps { is_fitted, set_tailored }
 
 with test_tabs
 
@@ -85,6 +86,28 @@ test "departures are drawn by reason too, and on a phone the keyboard reads all 
     expect points.starts_with("0.5,{(100.0 - F64(at_1) / 1.5).to_fixed(1)} ")
     expect points.ends_with(" 11.5,{(100.0 - F64(at_12) / 1.5).to_fixed(1)}")
     expect height_of(tab, ".column:last-child i.{line}") == (F64(at_12) / 1.5).to_fixed(1)
+  }
+}
+
+test "a rehearsal keeps the settings that fit the job, and so does pressing a size" {
+  set_time_limit(180s)
+  tab = open_tab("/")
+  set_tailored(tab)
+  tab.click("How many is enough?")
+  wait(1s)
+  for (place, aim, year) in [
+    (1, "0.25", ["75.3%", "1.6 h", "41.0%", "19"]),
+    (4, "1", ["90.3%", "3.0 h", "30.3%", "13"]),
+    (12, "3", ["93.8%", "5.1 h", "23.1%", "40"]),
+  ] {
+    for at, chart in ["filled", "unpaid", "concentration", "departures"] {
+      dot = css("#chart-{chart} .column:nth-child({place} of .column)")
+      tip = tab.attribute(dot, "aria-label") else panic("it has no tip")
+      expect tip.cut_text(" (").0 == "At {aim}: {year[at]}"
+    }
+
+    tab.click(css(".choices button:nth-child({place})"))
+    expect tab.texts(css(".slider b"))[0] == aim and is_fitted(tab)
   }
 }
 

@@ -29,4 +29,12 @@ pub fn finish_year(tab: BrowserTab) {
   tab.click("Look around")
 }
 
+// Whether the controls stand where `set_tailored` leaves the four settings.
+pub fn is_fitted(tab: BrowserTab) -> Bool {
+  tab.value("Rush jobs") == "200"
+    and tab.value("Long proposals") == "75"
+    and tab.is_checked(skip_wait)
+    and tab.is_checked(ignore_limit)
+}
+
 pub fn tiles(tab: BrowserTab) -> Text { tab.texts(css(".tile .value")).join(", ") }
