@@ -51,6 +51,14 @@ pub const old_habit = Policy {}
 pub fn Policy.target_for(self, brief: Brief) -> Target {
   claim fairness.is_sized_for(result, brief, self)
 
+  // At 100% nothing is scaled, so a year that was saved without the percentages plays as it did.
+  claim if @rush_scale == 100 and @long_scale == 100 {
+    result == if @sizing == :fixed { Target.people(@wave_size) } else { Target.proposals(@aim) }
+  }
+
+  // However small the percentage, a job is never sized to invite nobody.
+  claim not fairness.is_full([], result)
+
   rush = if brief.days_allowed() == 2 { @rush_scale } else { 100 }
   long = if brief.proposal_hours == 3 { @long_scale } else { 100 }
   usual: Int = if @sizing == :fixed { @wave_size } else { @aim }

@@ -55,14 +55,7 @@ pub fn of(market: Market, kind: Kind, period: Period) -> Counts {
   claim result.closed
     == result.filled + result.too_few_free + result.no_proposal + result.none_chosen
 
-  claim result.closed == market.jobs.count(job => is_in(job, kind, period))
-  claim result.filled
-    == market.jobs.count(job => is_in(job, kind, period) and job.winner is not none)
-  claim result.unpaid_hours
-    == market.jobs.sum(job => if is_in(job, kind, period) { tally.unpaid_hours(job) } else { 0 })
-  claim result.too_few_free == lost_for(:too_few_free, market, kind, period)
-  claim result.no_proposal == lost_for(:no_proposal, market, kind, period)
-  claim result.none_chosen == lost_for(:none_chosen, market, kind, period)
+  claim every part: Part { result.get(part) == total(market.jobs, kind, period, part) }
 
   var sum = Counts {}
   for job in market.jobs {
@@ -84,35 +77,59 @@ fn is_in(job: Job, kind: Kind, period: Period) -> Bool {
   period.has(job.closed_at) and kind.has(job.brief)
 }
 
-spec fn lost_for(reason: Loss, market: Market, kind: Kind, period: Period) -> Int {
-  market.jobs.count(job => is_in(job, kind, period) and loss.of(job) == reason)
+// One of a row's counts.
+pub type Part = closed | filled | unpaid_hours | lost(Loss)
+
+spec fn Counts.get(self, part: Part) -> Int {
+  match part {
+    :closed => @closed
+    :filled => @filled
+    :unpaid_hours => @unpaid_hours
+    :lost(:too_few_free) => @too_few_free
+    :lost(:no_proposal) => @no_proposal
+    :lost(:none_chosen) => @none_chosen
+  }
+}
+
+spec fn total(jobs: [Job], kind: Kind, period: Period, part: Part) -> Int {
+  match part {
+    :closed => jobs.count(job => is_in(job, kind, period))
+    :filled => jobs.count(job => is_in(job, kind, period) and job.winner is not none)
+    :unpaid_hours =>
+      jobs.sum(job => if is_in(job, kind, period) { tally.unpaid_hours(job) } else { 0 })
+    :lost(reason) => jobs.count(job => is_in(job, kind, period) and loss.of(job) == reason)
+  }
 }
 
 // Each group of rows adds up to all jobs, in every count.
-pub proof fn groups_add_up(market: Market, period: Period) {
-  spec all = of(market, :all_jobs, period)
-  claim adds_up(
-    all,
-    of(market, :two_days, period),
-    of(market, :three_days, period),
-    of(market, :four_days, period),
-  )
-  claim adds_up(
-    all,
-    of(market, :one_hour, period),
-    of(market, :two_hours, period),
-    of(market, :three_hours, period),
-  )
-  claim adds_up(all, of(market, :one_skill, period), of(market, :two_skills, period), Counts {})
+pub proof fn groups_add_up(market: Market, period: Period, part: Part) {
+  spec all = of(market, :all_jobs, period).get(part)
+  claim all
+    == of(market, :two_days, period).get(part)
+      + of(market, :three_days, period).get(part)
+      + of(market, :four_days, period).get(part)
+  claim all
+    == of(market, :one_hour, period).get(part)
+      + of(market, :two_hours, period).get(part)
+      + of(market, :three_hours, period).get(part)
+  claim all == of(market, :one_skill, period).get(part) + of(market, :two_skills, period).get(part)
+
+  totals_add_up(market.jobs, period, part)
 }
 
-spec fn adds_up(all: Counts, a: Counts, b: Counts, c: Counts) -> Bool {
-  all.closed == a.closed + b.closed + c.closed
-    and all.filled == a.filled + b.filled + c.filled
-    and all.unpaid_hours == a.unpaid_hours + b.unpaid_hours + c.unpaid_hours
-    and all.too_few_free == a.too_few_free + b.too_few_free + c.too_few_free
-    and all.no_proposal == a.no_proposal + b.no_proposal + c.no_proposal
-    and all.none_chosen == a.none_chosen + b.none_chosen + c.none_chosen
+proof fn totals_add_up(jobs: [Job], period: Period, part: Part) {
+  spec all = total(jobs, :all_jobs, period, part)
+  claim all
+    == total(jobs, :two_days, period, part)
+      + total(jobs, :three_days, period, part)
+      + total(jobs, :four_days, period, part)
+  claim all
+    == total(jobs, :one_hour, period, part)
+      + total(jobs, :two_hours, period, part)
+      + total(jobs, :three_hours, period, part)
+  claim all == total(jobs, :one_skill, period, part) + total(jobs, :two_skills, period, part)
+
+  if jobs.size > 0 { totals_add_up(jobs[..jobs.size - 1], period, part) }
 }
 
 // The row for all jobs has the tiles' own counts.
@@ -121,4 +138,8 @@ pub proof fn all_jobs_match_the_tiles(market: Market, early_winners: [Size], per
   spec tiles = tally.of(market, early_winners, period)
   claim all.closed == tiles.closed and all.filled == tiles.filled
   claim all.unpaid_hours == tiles.unpaid_hours
+
+  prove all.get(:closed) == total(market.jobs, :all_jobs, period, :closed)
+  prove all.get(:filled) == total(market.jobs, :all_jobs, period, :filled)
+  prove all.get(:unpaid_hours) == total(market.jobs, :all_jobs, period, :unpaid_hours)
 }

@@ -69,6 +69,9 @@ pub fn latest(market: Market, period: Period) -> List<LostJob> {
 
   var lost = List<LostJob>()
   for id, job in market.jobs {
+    invariant every it in lost { it.id < id }
+    invariant lists_each_once(lost)
+
     at = job.closed_at else continue
     if not period.has(at) { continue }
     reason = of(job) else continue
@@ -76,10 +79,27 @@ pub fn latest(market: Market, period: Period) -> List<LostJob> {
   }
 
   lost.sort_by(it => (-it.at, -it.id))
+  prove lists_each_once(lost)
+  prove every later in 0..lost.size {
+    every earlier in 0..later { comes_before(lost[earlier], lost[later].at, lost[later].id) }
+  }
+
+  prove every id, job in market.jobs {
+    if job.closed_at is some(at) and period.has(at) and job.winner is none {
+      any it in lost { it.id == id and it.at == at }
+    }
+  }
+
   lost.truncate(most_listed)
   lost
 }
 
 spec fn comes_before(it: LostJob, at: Hour, id: Int) -> Bool {
   it.at > at or (it.at == at and it.id > id)
+}
+
+spec fn lists_each_once(listed: [LostJob]) -> Bool {
+  every later in 0..listed.size {
+    every earlier in 0..later { listed[earlier].id != listed[later].id }
+  }
 }

@@ -26,7 +26,9 @@ pub view Help(children: view(), on.close) {
     <h3>"Fitting the invitations to the job"</h3>
     <ul>
       <li><b>"Rush jobs"</b> " scales every wave of a job whose client allows two days in all."</li>
-      <li><b>"Long proposals"</b> " scales every wave of a job whose proposal takes three hours."</li>
+      <li>
+        <b>"Long proposals"</b> " scales every wave of a job whose proposal takes three hours."
+      </li>
       <li>
         <b>"Skip the wait when nobody's left"</b>
         " sends a job's next wave at once if none of its invitations is open. A standing proposal is "

@@ -66,6 +66,8 @@ pub view KindsTable() {
         }
       }
     </data_table.Table>
-    <p>"A row is marked if it misses the goal for jobs filled, which is {Measure.filled.goal_text()}."</p>
+    <p>
+      "A row is marked if it misses the goal for jobs filled, which is {Measure.filled.goal_text()}."
+    </p>
   </section>
 }
