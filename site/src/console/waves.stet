@@ -227,6 +227,7 @@ fn fill_seats(ranked: [Candidate], policy: Policy, target: Target, seats_taken: 
       any it in ranked { deserves(it, pick, ranked, picks[..at]) }
     }
 
+    // So far, a seat has been reserved at each of the newcomers' turns, if one was free.
     invariant keeps_turns(picks, ranked, policy, seats_taken)
 
     is_kept = is_reserved(seats_taken + picks.size, policy.newcomer_share)

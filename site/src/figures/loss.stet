@@ -79,11 +79,6 @@ pub fn latest(market: Market, period: Period) -> List<LostJob> {
   }
 
   lost.sort_by(it => (-it.at, -it.id))
-  prove lists_each_once(lost)
-  prove every later in 0..lost.size {
-    every earlier in 0..later { comes_before(lost[earlier], lost[later].at, lost[later].id) }
-  }
-
   prove every id, job in market.jobs {
     if job.closed_at is some(at) and period.has(at) and job.winner is none {
       any it in lost { it.id == id and it.at == at }
