@@ -90,8 +90,17 @@ clock in the others. If two tabs save within a few milliseconds, the later save 
   markets' books read the same at that point, they end the step with the same invitations, whatever
   anybody's hidden talent is. The lead's market runs on her policy, and its twin on the old habit.
 - **A wave that goes out has at most twelve people,** and nobody is invited to the same job twice.
-  It's the size that the policy asks for, unless it runs out of people who are free and under the
-  inbox limit. It goes out when it's due and not before, and waits only if there's nobody to invite.
+  It's the size that the policy asks for that job, scaled and rounded as above, unless it runs out
+  of people who are free and under any inbox limit that the job has to keep. It goes out when it's
+  due and not before, and waits only if there's nobody to invite. None goes out beyond "Waves, at
+  most", even if the wait is skipped. At 100% and 100%, it's sized for the number or aim itself.
+- **What's recorded of a wave is true, and never changes:** what it was sized for, and whether it
+  went out early or short.
+- **Each lost job has exactly one reason,** the first that fits. No other job has one, and no later
+  step alters it, under any policy.
+- **Each group of rows in Jobs adds up to all jobs,** in jobs closed and filled, unpaid hours and each
+  reason. In every row, the jobs filled and lost add up to those closed, and the row for all jobs
+  has the tiles' counts. The list has the twenty latest lost jobs in order, or as many as there are.
 - **Nobody is passed over.** A seat by rank goes to the highest score that's left, and the longer
   wait breaks a tie. A reserved seat goes only to a newcomer, and to the one who has waited longest.
 - **Newcomers get their turn.** It comes each time that their share of all the seats so far passes a
@@ -122,7 +131,8 @@ Where the proofs stop:
   the lead who acts on it.
 - The rules on ranks use the console's own score and reply chance, whose formulas are only tested.
 - They take a policy's ranges as given, such as a wave size from 1 to 12. Those are checked at run
-  time, when a control sets one or a save is read.
+  time, when a control sets one or a save is read. So are a job's two to four days and one to three
+  hours, when it's posted.
 - They say nothing of a step that panics. Indexes and sums that aren't proved safe are checked at
   run time too.
 - No proof says what the page draws, or that a control sets the policy that it shows.
@@ -139,8 +149,11 @@ Where the proofs stop:
   proposals and wear people out.
 - That the twin meets the same jobs and people, that a rehearsal comes out as the real year does,
   and that the early winners are chosen on January 1.
+- That whole years play as they did before the four settings for the job, when those are off. A
+  year under each preset is compared with a checksum from then, and two older saves are opened.
 - The rates, charts and lists. Page tests read them back, and compare them with sums that are
-  worked out separately from the market's history.
+  worked out separately from the market's history, or with the owner's own figures.
+- Which row of its group a job is in, which rows are marked, and the words of a job's story.
 - Which three moves go with each goal, that they're picked for the year's last policy, the words of
   the advice, and that the sliders end where the policy's ranges do.
 - The lines for the two reasons for leaving, and which month is drawn as unfinished.
@@ -162,6 +175,8 @@ The freelancers' and clients' behavior is made up, and isn't fitted to any real 
 - "Proposals expected" assumes that everyone has time to answer, so that nobody is marked down for a
   quick client. Jobs often close sooner, so fewer arrive. A job's story, the hint under the aim and
   the help each say so.
+- A wave is early only if it goes out before the wait then in force is over.
+- Jobs marks the rows that miss the goal in last December too. A row with no closed job is never marked.
 - The early winners are the ten who won most in the two months before January.
 - A job counts in the month in which it closes. Every month has 30 days.
 - The goals are the same in every market, even where no fixed policy meets them.
@@ -178,7 +193,7 @@ Everything is in site/src/, and only session.stet, app.stet and views/ have vars
 | market/ | The books: jobs, invitations and observed records, with the rules as claims on their types |
 | console/ | The policy, the ranking and the waves. It's given the books and nothing else. fairness.stet says what a wave is proved to be |
 | simulation/ | Hidden talent, clients, seasons and dice |
-| figures/ | The sums behind the scoreboard and the charts, and the report with its advice |
+| figures/ | The sums behind the scoreboard, the charts and Jobs, why a job was lost, and the report with its advice |
 | year.stet, rehearsal.stet | The year beside its untouched twin, and the years played to compare sizes |
 | session.stet, app.stet, views/ | The page |
 
