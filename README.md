@@ -200,6 +200,7 @@ Everything is in site/src/, and only session.stet, app.stet and views/ have vars
 The page uses Stet's look, icons, tabs, dialogs, tooltips, shortcuts and data table. Stet has no
 part for charts, so those are drawn here. It leaves out extra/panes and extra/zoomable, since the
 layout follows the window and the ring is meant to be seen whole. It leaves out avatar too, since
-a person's color here means their standing.
+a person's color here means their standing. The lost jobs are a list of buttons, as on the floor, and
+not a data table, since their order is fixed and each row only opens a story.
 
 To check a change, run `stet prove --thorough` and then `stet test --thorough --scripts`.
