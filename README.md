@@ -10,6 +10,14 @@ quit. Meanwhile the favorites are swamped, and newcomers never get a chance.
 It's a web page with no server, written in Stet. Stet's pages are experimental, and this one has
 been tried only in Chromium. SPEC.md is its brief.
 
+## An open question for the owner
+
+**Should an extra seat go to somebody who is fully booked?** Top-ups were asked to reach people
+"however busy they are", but the brief says that invitations go only to people with free capacity.
+The brief's rule is kept. An extra seat passes the inbox limit, however full the inbox, and never
+goes to somebody who has no room for another job. So a wave can still go out short while such
+people are left.
+
 ## Using it
 
 Press **Start the year**, change the policy as the months pass, and try to meet all four goals. A
@@ -45,6 +53,20 @@ apply. The result is rounded once, halves up: to whole people, kept within 1 to 
 of a proposal, which may pass the slider's ends. The first switch is disabled with one wave, and the
 second with no inbox limit. A disabled switch keeps its position, and "Your changes" leaves it out.
 
+**Top up short waves** is a third switch. When a wave runs out of free people before it's full, it
+goes on to those whom only the inbox limit kept out. They still need the job's skills and room for
+it, and must be in the market and not yet invited to it.
+
+- These are extra seats. Whoever holds the fewest open invitations comes first, and the usual
+  ranking breaks a tie. Nobody gets one while a free person is left out of that wave.
+- The wave stops growing when it's full, as any wave does, and is short if it still isn't. One that's
+  due with nobody free goes out with extra seats alone.
+- An extra seat is never a newcomer's reserved seat, but it counts among all the seats so far. In
+  every other way it's an ordinary invitation.
+- The switch applies to jobs that are already open, from their next wave. It's off in the old habit,
+  the presets and older saves, and then every year plays as it would without it. With no inbox limit
+  it's disabled, and does nothing.
+
 Jobs covers the jobs that closed in the tiles' period: all of them, and then by days allowed,
 proposal hours and skills needed. Each of those groups adds up to all jobs. A rate with nothing to
 divide by is a dash, and a row that misses the goal for jobs filled is marked. Below are the period's
@@ -57,7 +79,8 @@ that fits:
 3. **None chosen:** any other.
 
 A job's story gives the days allowed and any such reason. Each wave gives the number or aim that it
-was sized for, and says if it went out early or short. No later change of policy alters any of that.
+was sized for, says if it went out early or short, and marks each extra seat. No later change of
+policy alters any of that.
 
 For each missed goal, the year's report names the first two of these moves that the controls still
 allow, from the policy in force at the year's end. If none is left, it says only that those three
