@@ -1,17 +1,9 @@
 import ./console/preset { Preset }
 import ./figures/measure { goals_met }
 import ./rehearsal
+import ./views/expected { careful }
 
 type Steps = Int where 0 <= it <= 2
-
-const careful = Policy {
-  sizing: :learned,
-  aim: 125,
-  waves: 4,
-  newcomer_share: 20,
-  inbox_limit: 1,
-  reply_weight: 20,
-}
 
 test "a year that's left alone matches the untouched one, and a change parts them" {
   var year = Year(2)

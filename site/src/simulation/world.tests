@@ -1,6 +1,7 @@
 import ../console/preset { Preset }
 import ../market/freelancer
 import ../market/samples { ask, post }
+import ../views/expected { careful }
 
 fn after_days(seed: Int, policy: Policy, days: Int) -> World {
   var world = World(seed)
@@ -48,6 +49,28 @@ test "with no setting fitted to the job, a year plays as it always has" {
     (5, Preset.open_door, 521_739_584),
   )
   expect fingerprint(after_days(seed, preset.settings(), 360)) == recorded
+}
+
+// These were recorded before a wave could be topped up.
+test "under an inbox limit, a year with no top-ups plays as it always has" {
+  set_time_limit(120s)
+  fitted = Policy {
+    wave_size: 9,
+    waves: 3,
+    newcomer_share: 50,
+    inbox_limit: 3,
+    rush_scale: 150,
+    long_scale: 50,
+    skips_wait: true,
+    two_skills_ignore_limit: true,
+  }
+
+  (seed, chosen, recorded) = each(
+    (4, careful, 636_842_637),
+    (6, Policy { inbox_limit: 1 }, 425_847_756),
+    (7, fitted, 435_351_419),
+  )
+  expect fingerprint(after_days(seed, chosen, 360)) == recorded
 }
 
 test "too few invitations lose clients, and too many waste proposals and drive people away" {
