@@ -12,11 +12,11 @@ import ./ranking
 // `market` is how the books stood just before the wave went out.
 pub spec fn is_fair_wave(market: Market, id: JobId, policy: Policy, picks: [Pick]) -> Bool {
   picks.size <= 12
-    and seats_free_people(market, id, policy, picks)
+    and seats_people_in_reach(market, id, policy, picks)
     and is_right_size(market, id, policy, picks)
     and passes_nobody_over(market, id, policy, picks)
     and keeps_newcomers_seats(market, id, policy, picks)
-    and every pick in picks { pick.seat == :ranked or is_new(market.people[pick.person]) }
+    and every pick in picks { pick.seat != :reserved or is_new(market.people[pick.person]) }
 }
 
 pub spec fn is_new(person: Freelancer) -> Bool { person.record.reviews < 3 }
@@ -31,6 +31,11 @@ pub spec fn is_free(market: Market, id: JobId, policy: Policy, person: PersonId)
     and (policy.inbox_limit is not some(limit)
       or market.inbox_of(person) < limit
       or (policy.two_skills_ignore_limit and market.jobs[id].brief.skills.second is not none))
+}
+
+// A top-up reaches past the inbox limit, but never past the market's rules on skills and capacity.
+pub spec fn is_in_reach(market: Market, id: JobId, policy: Policy, person: PersonId) -> Bool {
+  is_free(market, id, policy, person) or (policy.tops_up and market.may_invite(id, person))
 }
 
 // The higher score comes first, and the longer wait breaks a tie.
@@ -74,15 +79,16 @@ spec fn is_left_out(
   picks: [Pick],
   person: PersonId,
 ) -> Bool {
-  is_free(market, id, policy, person) and every pick in picks { pick.person != person }
+  is_in_reach(market, id, policy, person) and every pick in picks { pick.person != person }
 }
 
-// Everybody in the wave is free, is in it once, and is counted at the chance that their replies
-// give.
-spec fn seats_free_people(market: Market, id: JobId, policy: Policy, picks: [Pick]) -> Bool {
+// Everybody in the wave is in reach, is in it once, and is counted at the chance that their replies
+// give. Those who aren't free have extra seats, and nobody else does.
+spec fn seats_people_in_reach(market: Market, id: JobId, policy: Policy, picks: [Pick]) -> Bool {
   every at, pick in picks {
     pick.person < market.people.size
       and is_left_out(market, id, policy, picks[..at], pick.person)
+      and (pick.seat == :extra) == not is_free(market, id, policy, pick.person)
       and pick.chance == ranking.reply_chance(market.people[pick.person].record)
   }
 }
@@ -97,16 +103,21 @@ spec fn is_right_size(market: Market, id: JobId, policy: Policy, picks: [Pick]) 
     })
 }
 
-// A seat by rank goes to the best of those who are left, and a reserved one to the newcomer who has
-// waited longest.
+// Of the free people who are left, a seat by rank goes to the best, and a reserved one to the
+// newcomer who has waited longest. An extra seat goes to the emptiest inbox, and then by rank.
 spec fn passes_nobody_over(market: Market, id: JobId, policy: Policy, picks: [Pick]) -> Bool {
   every at, pick in picks {
     every person, other in market.people {
       if pick.person < market.people.size and is_left_out(market, id, policy, picks[..at], person) {
         chosen = market.people[pick.person]
+        is_other_free = is_free(market, id, policy, person)
+        (inbox, other_inbox) = (market.inbox_of(pick.person), market.inbox_of(person))
         match pick.seat {
-          :ranked => not outranks(other, chosen, policy)
-          :reserved => not is_new(other) or waiting_since(chosen) <= waiting_since(other)
+          :ranked => not (is_other_free and outranks(other, chosen, policy))
+          :reserved =>
+            not (is_other_free and is_new(other)) or waiting_since(chosen) <= waiting_since(other)
+          :extra =>
+            inbox < other_inbox or (inbox == other_inbox and not outranks(other, chosen, policy))
         }
       }
     }
@@ -125,7 +136,9 @@ spec fn keeps_newcomers_seats(market: Market, id: JobId, policy: Policy, picks: 
   every at, pick in picks {
     (pick.seat == :reserved)
       == (is_newcomers_turn(sent + at, policy) and any person, other in market.people {
-        is_new(other) and is_left_out(market, id, policy, picks[..at], person)
+        is_new(other)
+          and is_free(market, id, policy, person)
+          and is_left_out(market, id, policy, picks[..at], person)
       })
   }
 }
@@ -167,14 +180,14 @@ pub spec fn gains_one_wave_at_most(before: Market, id: JobId, job: Job, policy: 
         and it.status == :waiting
         and it.wave.number == (was.invitations.last()?.wave.number else 0) + 1
         and it.sent_at == before.now
-        and (it.pick.seat == :ranked
+        and (it.pick.seat != :reserved
           or (it.person() < before.people.size and is_new(before.people[it.person()])))
     }
 }
 
-// The job has gained an invitation since it `was` like that, or else nobody is free to be invited.
+// The job has gained an invitation since it `was` like that, or else nobody is in reach.
 pub spec fn is_served(was: Job, market: Market, id: JobId, policy: Policy) -> Bool {
   job = market.jobs.get(id) else return false
   job.invitations.size > was.invitations.size
-    or every person in 0..market.people.size { not is_free(market, id, policy, person) }
+    or every person in 0..market.people.size { not is_in_reach(market, id, policy, person) }
 }

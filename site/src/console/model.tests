@@ -30,24 +30,31 @@ fn waiting_since(market: Market, person: Int) -> Int {
   invitations_to(market, person).map(it => it.sent_at).max() else market.people[person].joined_at
 }
 
-fn is_free(market: Market, id: Int, person: Int, policy: Policy) -> Bool {
+fn inbox(market: Market, person: Int) -> Int {
+  invitations_to(market, person).count(it => it.status is :waiting | :proposed)
+}
+
+fn could_take(market: Market, id: Int, person: Int) -> Bool {
   (job, profile) = (market.jobs[id], market.people[person].profile)
   offered = [profile.skills.main, profile.skills.second else profile.skills.main]
   in_hand = market.jobs.count(other => other.winner == person and other.review is none)
-  inbox = invitations_to(market, person).count(it => it.status is :waiting | :proposed)
-  is_exempt = policy.two_skills_ignore_limit and job.brief.skills.second is not none
   market.people[person].departure is none
     and offered.has(job.brief.skills.main)
     and offered.has(job.brief.skills.second else job.brief.skills.main)
     and in_hand < profile.capacity
-    and (is_exempt or policy.inbox_limit is not some(limit) or inbox < limit)
     and job.invitations.all(it => it.pick.person != person)
 }
 
+fn is_under_limit(market: Market, id: Int, person: Int, policy: Policy) -> Bool {
+  is_exempt = policy.two_skills_ignore_limit and market.jobs[id].brief.skills.second is not none
+  is_exempt or policy.inbox_limit is not some(limit) or inbox(market, person) < limit
+}
+
 fn next_pick(market: Market, id: Int, policy: Policy) -> Pick? {
-  free = List.filled_by(market.people.size, it => it).filter(it => is_free(market, id, it, policy))
-  ranked = free.sorted_by(it => (-score(market, it, policy), waiting_since(market, it)))
-  newcomers = ranked.filter(it => reviews_of(market, it).size < 3)
+  able = List.filled_by(market.people.size, it => it).filter(it => could_take(market, id, it))
+  ranked = able.sorted_by(it => (-score(market, it, policy), waiting_since(market, it)))
+  free = ranked.filter(it => is_under_limit(market, id, it, policy))
+  newcomers = free.filter(it => reviews_of(market, it).size < 3)
 
   // A seat is reserved each time that the newcomers' share of all seats passes a whole number.
   seat = market.jobs.sum(job => job.invitations.size) + 1
@@ -56,8 +63,13 @@ fn next_pick(market: Market, id: Int, policy: Policy) -> Pick? {
     return Pick { person, seat: :reserved, chance: chance(market, person) }
   }
 
-  person = try ranked.first()
-  Pick { person, seat: :ranked, chance: chance(market, person) }
+  if free.first() is some(person) {
+    return Pick { person, seat: :ranked, chance: chance(market, person) }
+  }
+
+  if not policy.tops_up { return none }
+  person = try ranked.sorted_by(it => inbox(market, it)).first()
+  Pick { person, seat: :extra, chance: chance(market, person) }
 }
 
 // The number of people or the aim, scaled for this job.

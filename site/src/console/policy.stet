@@ -41,6 +41,8 @@ pub data Policy {
   skips_wait: Bool = false,
   // Their invitations still fill inboxes, as other jobs see them.
   two_skills_ignore_limit: Bool = false,
+  // A wave that runs out of free people goes on to those whom only the inbox limit kept out.
+  tops_up: Bool = false,
 }
 
 pub Policy is Json

@@ -5,7 +5,8 @@ import ../market/invitation { Invitation, Percent, PersonId, Pick, Seat, Target,
 import ../market/job { Job, JobId }
 import ../market/market { Market }
 import ./fairness {
-  gained, gains_one_wave_at_most, is_due, is_free, is_full, is_new, is_served, waiting_since,
+  gained, gains_one_wave_at_most, is_due, is_free, is_full, is_in_reach, is_new, is_served,
+  waiting_since,
 }
 import ./policy { NewcomerShare, Policy, largest_wave }
 import ./ranking
@@ -17,7 +18,11 @@ data Candidate {
   chance: Percent,
   is_newcomer: Bool,
   idle_since: Hour,
+  // The open invitations of somebody who is at the inbox limit or past it, and 0 for anyone else.
+  backlog: Int,
 }
+
+fn Candidate.may_take_reserved_seat(self) -> Bool { @is_newcomer and @backlog == 0 }
 
 pub fn send_due_waves(edit market: Market, policy: Policy) {
   claim market.jobs.size == old market.jobs.size and market.now == old market.now
@@ -28,7 +33,7 @@ pub fn send_due_waves(edit market: Market, policy: Policy) {
     every it in gained(job, market.jobs[id]) { it.wave.number <= policy.waves }
   }
 
-  // A wave that's due is held back only if nobody is free.
+  // A wave that's due is held back only if there's nobody to invite.
   claim every id, job in old market.jobs {
     if is_due(job, policy, market.now) { is_served(job, market, id, policy) }
   }
@@ -110,7 +115,7 @@ spec fn only_invites(before: Market, after: Market) -> Bool {
     }
 }
 
-// If nobody is free, the wave stays due, and goes out as soon as somebody is.
+// If there's nobody to invite, the wave stays due, and goes out as soon as there is.
 fn is_wave_due(job: Job, policy: Policy, now: Hour) -> Bool {
   latest = job.invitations.last() else return true
   if latest.wave.number >= policy.waves { return false }
@@ -143,14 +148,15 @@ fn plan_wave(market: Market, id: JobId, policy: Policy) -> List<Pick> {
   fill_seats(candidates(market, id, policy), policy, target, seats_taken)
 }
 
-// The best come first. Of two who tie, the one who has waited longer does.
+// Free people come first, and then any who can top up the wave, from the smallest backlog. Within
+// that the best come first, and of two who tie, the one who has waited longer does.
 fn candidates(market: Market, id: JobId, policy: Policy) -> List<Candidate> {
   proved require id < market.jobs.size
 
-  // Everybody who is free is listed once, and nobody else is.
-  claim every it in result { is_free(market, id, policy, it.person) }
+  // Everybody who is in reach is listed once, and nobody else is.
+  claim every it in result { is_in_reach(market, id, policy, it.person) }
   claim every person in 0..market.people.size {
-    if is_free(market, id, policy, person) { result.any(it => it.person == person) }
+    if is_in_reach(market, id, policy, person) { result.any(it => it.person == person) }
   }
 
   claim lists_each_once(result)
@@ -161,22 +167,31 @@ fn candidates(market: Market, id: JobId, policy: Policy) -> List<Candidate> {
 
   claim is_in_order(result)
   claim every it in result { describes(it, market.people[it.person], policy) }
+  claim every it in result {
+    if is_free(market, id, policy, it.person) {
+      it.backlog == 0
+    } else {
+      0 < it.backlog and it.backlog == market.inbox_of(it.person)
+    }
+  }
 
   (inboxes, inbox_limit) = (market.inboxes(), policy.inbox_limit_for(market.jobs[id].brief))
   var found = List<Candidate>()
   for person, freelancer in market.people {
     if not market.may_invite(id, person) { continue }
-    if inbox_limit is some(limit) and inboxes[person] >= limit { continue }
+    is_at_limit = inbox_limit is some(limit) and inboxes[person] >= limit
+    if is_at_limit and not policy.tops_up { continue }
     found.push(Candidate {
       person,
       score: ranking.score(freelancer.record, policy.reply_weight),
       chance: ranking.reply_chance(freelancer.record),
       is_newcomer: ranking.is_newcomer(freelancer.record),
       idle_since: freelancer.record.last_invited_at else freelancer.joined_at,
+      backlog: if is_at_limit { inboxes[person] } else { 0 },
     })
   }
 
-  found.sort_by(it => (-it.score, it.idle_since))
+  found.sort_by(it => (it.backlog, -it.score, it.idle_since))
   found
 }
 
@@ -188,11 +203,14 @@ spec fn lists_each_once(listed: [Candidate]) -> Bool {
 
 spec fn is_in_order(listed: [Candidate]) -> Bool {
   every later in 0..listed.size {
-    every earlier in 0..later {
-      (a, b) = (listed[earlier], listed[later])
-      a.score > b.score or (a.score == b.score and a.idle_since <= b.idle_since)
-    }
+    every earlier in 0..later { may_precede(listed[earlier], listed[later]) }
   }
+}
+
+spec fn may_precede(a: Candidate, b: Candidate) -> Bool {
+  a.backlog < b.backlog
+    or (a.backlog == b.backlog
+      and (a.score > b.score or (a.score == b.score and a.idle_since <= b.idle_since)))
 }
 
 spec fn describes(it: Candidate, person: Freelancer, policy: Policy) -> Bool {
@@ -233,7 +251,14 @@ fn fill_seats(ranked: [Candidate], policy: Policy, target: Target, seats_taken: 
     is_kept = is_reserved(seats_taken + picks.size, policy.newcomer_share)
     newcomer = if is_kept { next_newcomer(queue) } else { none }
     chosen = queue.remove(newcomer else 0)
-    seat: Seat = if newcomer is none { :ranked } else { :reserved }
+    seat: Seat = if newcomer is not none {
+      :reserved
+    } else if chosen.backlog == 0 {
+      :ranked
+    } else {
+      :extra
+    }
+
     picks.push(Pick { person: chosen.person, seat, chance: chosen.chance })
   }
 
@@ -247,8 +272,9 @@ spec fn is_seated(picks: [Pick], it: Candidate) -> Bool {
 spec fn keeps_turns(picks: [Pick], ranked: [Candidate], policy: Policy, seats_taken: Int) -> Bool {
   every at, pick in picks {
     (pick.seat == :reserved)
-      == (fairness.is_newcomers_turn(seats_taken + at, policy)
-        and any it in ranked { it.is_newcomer and not is_seated(picks[..at], it) })
+      == (fairness.is_newcomers_turn(seats_taken + at, policy) and any it in ranked {
+        it.may_take_reserved_seat() and not is_seated(picks[..at], it)
+      })
   }
 }
 
@@ -257,12 +283,12 @@ spec fn deserves(it: Candidate, pick: Pick, ranked: [Candidate], earlier: [Pick]
   it.person == pick.person
     and it.chance == pick.chance
     and not is_seated(earlier, it)
-    and (pick.seat == :ranked or it.is_newcomer)
+    and (pick.seat == :extra) == (it.backlog != 0)
+    and (pick.seat != :reserved or it.is_newcomer)
     and every other in ranked {
       is_seated(earlier, other) or match pick.seat {
-        :ranked =>
-          it.score > other.score or (it.score == other.score and it.idle_since <= other.idle_since)
-        :reserved => not other.is_newcomer or it.idle_since <= other.idle_since
+        :ranked | :extra => may_precede(it, other)
+        :reserved => not other.may_take_reserved_seat() or it.idle_since <= other.idle_since
       }
     }
 }
@@ -280,13 +306,13 @@ fn is_reserved(seat: Int, share: NewcomerShare) -> Bool {
 }
 
 fn next_newcomer(queue: [Candidate]) -> Size? {
-  claim (result is none) == every it in queue { not it.is_newcomer }
+  claim (result is none) == every it in queue { not it.may_take_reserved_seat() }
   claim if result is some(at) {
-    at < queue.size
-      and queue[at].is_newcomer
-      and every it in queue { not it.is_newcomer or queue[at].idle_since <= it.idle_since }
+    at < queue.size and queue[at].may_take_reserved_seat() and every it in queue {
+      not it.may_take_reserved_seat() or queue[at].idle_since <= it.idle_since
+    }
   }
 
-  idle_since = try queue.filter(it => it.is_newcomer).map(it => it.idle_since).min()
-  queue.find_where(it => it.is_newcomer and it.idle_since == idle_since)
+  idle_since = try queue.filter(it => it.may_take_reserved_seat()).map(it => it.idle_since).min()
+  queue.find_where(it => it.may_take_reserved_seat() and it.idle_since == idle_since)
 }

@@ -185,6 +185,121 @@ test "a two-skill job may ignore the inbox limit, and its invitations still fill
   expect invited(market, one_skill) == []
 }
 
+const topping_up = Policy { inbox_limit: 1, tops_up: true }
+
+// The sample market, in which each person holds this many open invitations. Each is to a job that
+// has had its one wave.
+fn market_with_inboxes(inboxes: [Int]) -> Market {
+  var market = sample_market()
+  for person, inbox in inboxes {
+    for _ in 0..inbox {
+      id = post(edit market)
+      expect invite(edit market, id, person)
+    }
+  }
+
+  market
+}
+
+fn latest_seats(market: Market) -> List<Seat> {
+  market.jobs[market.jobs.size - 1].invitations.map(it => it.pick.seat)
+}
+
+fn is_latest_short(market: Market) -> Bool {
+  market.jobs[market.jobs.size - 1].invitations[0].wave.is_short
+}
+
+test "extra seats follow the free people, from the emptiest inbox, and rank breaks a tie" {
+  var market = market_with_inboxes([0, 3, 1, 2, 1])
+  (wave_size, is_short) = each((1, false), (3, false), (5, false), (6, true))
+  seated = min(wave_size, 5)
+  expect first_wave(edit market, Policy { ..topping_up, wave_size }) == [0, 2, 4, 3, 1][..seated]
+  expect latest_seats(market) == [Seat.ranked] + List.filled(seated - 1, Seat.extra)
+  expect is_latest_short(market) == is_short
+}
+
+test "free people go by rank alone, whatever they hold under the limit" {
+  var market = market_with_inboxes([0, 2, 1, 3, 0])
+  expect first_wave(edit market, Policy { ..topping_up, inbox_limit: 3 }) == [1, 2, 4, 0, 3]
+  expect latest_seats(market) == [:ranked, :ranked, :ranked, :ranked, :extra]
+}
+
+test "with nobody free, a wave goes out with extra seats alone, until it expects its aim" {
+  var market = market_with_inboxes([1, 1, 1, 1, 1])
+  policy = Policy { ..topping_up, sizing: :learned, aim: 152 }
+  expect first_wave(edit market, Policy { ..policy, tops_up: false }) == []
+  send_due_waves(edit market, policy)
+  expect invited(market, market.jobs.size - 1) == [1, 2]
+  expect latest_seats(market) == [:extra, :extra] and not is_latest_short(market)
+}
+
+test "topping up stops at twelve" {
+  var market = Market(0)
+  for _ in 0..20 { _ = join(edit market) }
+  _ = first_wave(edit market, Policy { wave_size: 12 })
+  _ = post(edit market, days: 2)
+  send_due_waves(edit market, Policy { ..topping_up, sizing: :learned, aim: 300, rush_scale: 300 })
+  expect latest_seats(market) == List.filled(8, Seat.ranked) + List.filled(4, Seat.extra)
+  expect not is_latest_short(market)
+}
+
+test "no extra seat goes to somebody who is fully booked or has left, and the wave stays short" {
+  var market = market_with_inboxes([1, 1, 1, 1, 1])
+  booked = post(edit market)
+  ask(edit market, booked, 1)
+  expect market.award(booked, 1)
+  market.leave(3, :overlooked)
+  expect first_wave(edit market, Policy { ..topping_up, wave_size: 4 }) == [2, 4, 0]
+  expect is_latest_short(market)
+}
+
+test "an extra seat is never reserved, but it counts toward the newcomers' next turn" {
+  // Eleven invitations have gone out, and every second seat is the newcomers' turn.
+  var market = market_with_inboxes([0, 0, 0, 1, 1])
+  policy = Policy { ..topping_up, wave_size: 5, newcomer_share: 50 }
+  expect first_wave(edit market, policy) == [1, 2, 0, 3, 4]
+  expect latest_seats(market) == [:ranked, :ranked, :ranked, :extra, :extra]
+  _ = first_wave(edit market, Policy { ..policy, wave_size: 1 })
+  expect latest_seats(market) == [:extra]
+
+  // This is seat 18, which would be seat 15 without the extra ones.
+  _ = first_wave(edit market, Policy { ..policy, wave_size: 1, inbox_limit: none })
+  expect latest_seats(market) == [:reserved]
+}
+
+test "a short wave that has gone out stays as it was, and the job's next one is topped up" {
+  var market = market_with_inboxes([0, 1, 1, 1, 1])
+  id = post(edit market)
+  send_due_waves(edit market, Policy { wave_size: 2, inbox_limit: 1 })
+  market.tick()
+  send_due_waves(edit market, Policy { ..topping_up, wave_size: 2 })
+  expect invited(market, id) == [0]
+
+  send_due_waves(edit market, Policy {
+    ..topping_up,
+    wave_size: 2,
+    waves: 2,
+    hours_between_waves: 6,
+  })
+
+  expect market.jobs[id].invitations.map(it => (it.pick.seat, it.wave.is_short))
+    == [(:ranked, true), (:extra, false), (:extra, false)]
+}
+
+test "a job that has no inbox limit to keep has no extra seats" {
+  var market = Market(0)
+  for _ in 0..2 { _ = join(edit market, samples.design_and_code) }
+  for _ in 0..2 { _ = post(edit market, samples.design_and_code) }
+  send_due_waves(
+    edit market,
+    each(
+      Policy { ..topping_up, inbox_limit: none },
+      Policy { ..topping_up, two_skills_ignore_limit: true },
+    ),
+  )
+  expect latest_seats(market) == [:ranked, :ranked]
+}
+
 test "a job that nobody can take gets its first wave when somebody joins" {
   var market = Market(0)
   expect first_wave(edit market, Policy {}) == []

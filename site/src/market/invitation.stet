@@ -5,8 +5,9 @@ pub type PersonId = Size
 
 pub type Percent = Int where 0 <= it <= 100
 
-// Whether someone was invited for their rank, or to a seat that's reserved for newcomers.
-pub type Seat = ranked | reserved
+// Whether someone was invited for their rank, to a seat that's reserved for newcomers, or past the
+// inbox limit to top up a wave.
+pub type Seat = ranked | reserved | extra
 
 // Whom the console chose and why. `chance` is how likely it thought a proposal was.
 pub data Pick { person: PersonId, seat: Seat, chance: Percent }

@@ -124,8 +124,13 @@ test "a month under any policy keeps the rules" (seed: u16, policy: Policy) {
   limited = world.market.jobs.filter(
     job => not policy.two_skills_ignore_limit or job.brief.skills.second is none
   )
+  held = limited
+    .flat_map(job => job.invitations)
+    .filter(
+      it => it.status is :waiting | :proposed and not (policy.tops_up and it.pick.seat == :extra)
+    )
   for person in 0..world.market.people.size {
-    expect limited.count(job => job.has(person, :waiting) or job.has(person, :proposed)) <= limit
+    expect held.count(it => it.person() == person) <= limit
   }
 }
 
