@@ -27,11 +27,7 @@ fn make(move: Move, tab: BrowserTab) {
       tab.click("Pause")
     }
     :choose(preset) => tab.click(preset.label)
-    :start_over(number) => {
-      tab.click("Start over")
-      tab.type("Market number", "{number}")
-      tab.click("Restart the year")
-    }
+    :start_over(number) => steps.start_over(tab, number)
     :reload => tab.reload()
   }
 }
@@ -139,5 +135,5 @@ test "a policy that was saved before the settings for the job has them all off" 
   tab.reload()
   expect tiles(tab) == "90.2%, 3.2 h, 28.6%, 16"
   expect tab.texts(css(".slider b"))[1..3] == ["100%", "100%"]
-  expect tab.count(css(".switch input")) == 2 and tab.count(css(".switch :checked")) == 0
+  expect tab.count(css(".switch input")) == 3 and tab.count(css(".switch :checked")) == 0
 }

@@ -113,6 +113,8 @@ pub fn Policy.describe(self) -> Text {
     parts.push("Two-skill jobs ignore the inbox limit")
   }
 
+  if @tops_up and @inbox_limit is not none { parts.push("Top up short waves") }
+
   "{parts.join(". ")}."
 }
 

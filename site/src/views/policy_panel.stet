@@ -186,6 +186,13 @@ view Who() {
     is_idle={@current.inbox_limit is none}
     on.set={adopt(Policy { ..@current, two_skills_ignore_limit: value })}
   />
+  <Switch
+    label="Top up short waves"
+    hint="Goes past the limit if too few people are free."
+    is_on={@current.tops_up}
+    is_idle={@current.inbox_limit is none}
+    on.set={adopt(Policy { ..@current, tops_up: value })}
+  />
 }
 
 view Slider(

@@ -1,6 +1,6 @@
 import test_tabs { css, open_tab }
 import ./expected { figures, market_on }
-import ./steps { finish_year, ignore_limit, set_careful, skip_wait, tiles }
+import ./steps { finish_year, ignore_limit, set_careful, skip_wait, tiles, top_up }
 
 with test_tabs
 
@@ -97,8 +97,11 @@ test "the careful year, with one switch on" {
 }
 
 test "a disabled switch keeps its position, and isn't named as a change" {
-  (switch, slider, in_use, idle) =
-    each((skip_wait, "Waves, at most", "2", "1"), (ignore_limit, "Inbox limit", "6", "7"))
+  (switch, slider, in_use, idle) = each(
+    (skip_wait, "Waves, at most", "2", "1"),
+    (ignore_limit, "Inbox limit", "6", "7"),
+    (top_up, "Inbox limit", "6", "7"),
+  )
   tab = open_tab("/")
   tab.click("Months")
   expect tab.is_disabled(switch) and not tab.is_checked(switch)
@@ -115,4 +118,25 @@ test "a disabled switch keeps its position, and isn't named as a change" {
   expect not tab.is_checked(switch)
   tab.press("n")
   expect tab.texts(css(".date")) == ["February 1"]
+}
+
+test "with no inbox limit, topping up does nothing, and the old habit's year comes out" {
+  set_time_limit(120s)
+  tab = open_tab("/")
+  tab.type("Inbox limit", "1")
+  tab.click(top_up)
+  tab.type("Inbox limit", "7")
+  expect tab.is_checked(top_up) and tab.is_disabled(top_up)
+  finish_year(tab)
+  expect tiles(tab) == "87.0%, 3.9 h, 45.0%, 56"
+  tab.click("Months")
+  expect not tab.has_text(css(".changes"), top_up)
+}
+
+test "every preset turns topping up off" {
+  tab = open_tab("/")
+  tab.type("Inbox limit", "1")
+  tab.click(top_up)
+  tab.click(Preset.all[each(0..Preset.all.size)].label)
+  expect not tab.is_checked(top_up)
 }

@@ -1,8 +1,9 @@
 // What the lead does at the page, in several tests.
-import test_tabs { BrowserTab, css }
+import test_tabs { BrowserTab, css, wait }
 
 pub const skip_wait = "Skip the wait when nobody's left"
 pub const ignore_limit = "Two-skill jobs ignore the inbox limit"
+pub const top_up = "Top up short waves"
 
 // A policy that meets all four goals in market 1.
 pub fn set_careful(tab: BrowserTab) {
@@ -21,6 +22,19 @@ pub fn set_tailored(tab: BrowserTab) {
   tab.type("Rush jobs", "200")
   tab.type("Long proposals", "75")
   for switch in [skip_wait, ignore_limit] { tab.click(switch) }
+}
+
+pub fn start_over(tab: BrowserTab, market_number: Int) {
+  tab.click("Start over")
+  tab.type("Market number", "{market_number}")
+  tab.click("Restart the year")
+}
+
+// Plays from January 1 at the slowest speed, which takes 400 ms for six hours, and then pauses.
+pub fn play_hours(tab: BrowserTab, hours: Int) {
+  tab.click("Start the year")
+  wait(400ms * (hours / 6) + 100ms)
+  tab.click("Pause")
 }
 
 // Plays to the year's end, and closes the report.

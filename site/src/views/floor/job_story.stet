@@ -64,6 +64,7 @@ view Wave(number: Int, invited: [Invitation]) {
           <b>{session.market.people[it.person()].profile.name}</b>
           <small>
             if it.pick.seat == :reserved { "Newcomer, " }
+            if it.pick.seat == :extra { "Extra seat, " }
             "{it.pick.chance}% likely to propose"
           </small>
         </span>
