@@ -1,6 +1,6 @@
 import test_tabs { BrowserTab, css, open_tab, role, wait }
-import ./expected { figures, market_on, tips }
-import ./steps { is_fitted, set_tailored }
+import ./expected { careful, figures, market_on, tips }
+import ./steps { is_fitted, set_careful, set_tailored, top_up }
 
 with test_tabs
 
@@ -109,6 +109,25 @@ test "a rehearsal keeps the settings that fit the job, and so does pressing a si
     tab.click(css(".choices button:nth-child({place})"))
     expect tab.texts(css(".slider b"))[0] == aim and is_fitted(tab)
   }
+}
+
+test "a rehearsal keeps topping up, and so does pressing a size" {
+  set_time_limit(180s)
+  tab = open_tab("/")
+  set_careful(tab)
+  tab.click(top_up)
+  tab.click("How many is enough?")
+  wait(1s)
+  chosen = Policy { ..careful, aim: 200 }
+  year = tips(market_on(360, Policy { ..chosen, tops_up: true }), 0, 360)
+  expect year != tips(market_on(360, chosen), 0, 360)
+  for at, chart in ["filled", "unpaid", "concentration", "departures"] {
+    dot = css("#chart-{chart} .column:nth-child(8 of .column)")
+    expect tab.attribute(dot, "aria-label") == "At 2: {year[at]}"
+  }
+
+  tab.click(css(".choices button:nth-child(8)"))
+  expect tab.texts(css(".slider b"))[0] == "2" and tab.is_checked(top_up)
 }
 
 // How far up the chart of departures something is, as a percentage.

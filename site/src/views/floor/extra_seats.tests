@@ -1,6 +1,8 @@
 // The owner's cases for topping up, which are all in market 4.
 import test_tabs { BrowserTab, css, open_tab }
-import ../steps { play_hours, set_careful, start_over, top_up }
+import ../../console/policy { Policy }
+import ../expected { careful, market_on }
+import ../steps { finish_year, play_hours, set_careful, start_over, tiles, top_up }
 
 with test_tabs
 
@@ -95,4 +97,32 @@ test "a wave may be all extra seats, and a newcomer's extra seat isn't a reserve
     "Oona Ortega (Extra seat)",
   ]
   expect tab.count(css(".story .reserved")) == 0
+}
+
+test "a week of topping up is shared, saved, logged and carried into a new year" {
+  market = market_on(7, Policy { ..careful, tops_up: true }, seed: 4)
+  expect market.jobs.sum(job => job.invitations.count(it => it.pick.seat == :extra)) == 20
+
+  following = open_tab("/")
+  tab = careful_until(168)
+  expect tab.texts(css(".date")) == ["January 8"] and tiles(tab) == "75.0%, 6.1 h, 29.2%, 0"
+  tab.reload()
+  for it in [tab, following, open_tab("/")] {
+    expect tiles(it) == "75.0%, 6.1 h, 29.2%, 0" and it.is_checked(top_up)
+  }
+
+  tab.click("Months")
+  expect tab.has_text(css(".changes"), "Inbox limit of 1. Top up short waves.")
+  start_over(tab, 4)
+  expect tab.texts(css(".date")) == ["January 1"] and tab.is_checked(top_up)
+}
+
+test "turning the switch off ends the top-ups, and leaves the extra seats marked" {
+  set_time_limit(120s)
+  tab = careful_until(168)
+  tab.click(top_up)
+  open_story(tab, "Grant bid")
+  expect seats(tab, 1) == grant_bid
+  finish_year(tab)
+  expect tiles(tab) == "88.1%, 3.4 h, 25.3%, 18" and seats(tab, 1) == grant_bid
 }
