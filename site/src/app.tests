@@ -154,3 +154,10 @@ test "the help explains the settings that fit the job, and the reasons for losin
     "Two-skill jobs ignore the inbox limit", "Too few people free.", "No proposal.", "None chosen.",
   ]
 }
+
+test "the help explains topping up, and whom it still leaves out" {
+  tab = open_tab("/")
+  tab.click("How it works")
+  expect tab.has_text(css(".help"), "Top up short waves lets a wave that runs out of free people")
+  expect tab.has_text(css(".help"), "People who are fully booked are still left out")
+}

@@ -45,6 +45,14 @@ pub view Help(children: view(), on.close) {
       "is rounded once, to hundredths of a proposal or to whole people, and a wave has from 1 to "
       "{policy.largest_wave}. The first switch needs more than one wave, and the second an inbox limit."
     </p>
+    <h3>"When too few people are free"</h3>
+    <p>
+      <b>"Top up short waves"</b>
+      " lets a wave that runs out of free people go past the inbox limit until it's full. Whoever "
+      "holds the fewest open invitations comes first, and rank breaks a tie. A job's story marks "
+      "each as an extra seat, which is never a newcomer's reserved seat. People who are fully booked "
+      "are still left out, so a wave can still be short. The switch needs an inbox limit."
+    </p>
     <h3>"What it never does"</h3>
     <ul>
       <li>"Invite somebody who lacks a required skill, or who is fully booked."</li>
