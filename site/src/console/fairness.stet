@@ -16,6 +16,7 @@ pub spec fn is_fair_wave(market: Market, id: JobId, policy: Policy, picks: [Pick
     and is_right_size(market, id, policy, picks)
     and passes_nobody_over(market, id, policy, picks)
     and keeps_newcomers_seats(market, id, policy, picks)
+    and tops_up_as_last_resort(market, id, policy, picks)
     and every pick in picks { pick.seat != :reserved or is_new(market.people[pick.person]) }
 }
 
@@ -120,6 +121,22 @@ spec fn passes_nobody_over(market: Market, id: JobId, policy: Policy, picks: [Pi
             inbox < other_inbox or (inbox == other_inbox and not outranks(other, chosen, policy))
         }
       }
+    }
+  }
+}
+
+// Nobody is bothered with an extra seat unless the lead asked for that, the wave still had room,
+// and every free person already had a seat in it.
+spec fn tops_up_as_last_resort(market: Market, id: JobId, policy: Policy, picks: [Pick]) -> Bool {
+  job = market.jobs.get(id) else return false
+  every at, pick in picks {
+    if pick.seat == :extra {
+      policy.tops_up
+        and policy.inbox_limit is not none
+        and not is_full(picks[..at], policy.target_for(job.brief))
+        and every person in 0..market.people.size {
+          if is_free(market, id, policy, person) { picks[..at].any(it => it.person == person) }
+        }
     }
   }
 }

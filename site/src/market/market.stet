@@ -55,7 +55,8 @@ pub type Market {
   claim every method except [tick] { @now == old @now }
   // A job is awarded once. After it has closed, its winner and its invitations never change.
   claim every method { keeps_closed_jobs((old self).jobs, @jobs) }
-  // What a wave was sized for, and whether it was early or short, never changes once it's out.
+  // Once a wave is out, nothing changes what it was sized for, whether it was early or short, or
+  // who has which seat in it.
   claim every method { keeps_waves((old self).jobs, @jobs) }
 
 spec fn keeps_profiles_and_briefs(before: Market, after: Market) -> Bool {
@@ -101,8 +102,9 @@ pub spec fn keeps_closed_jobs(before: [Job], after: [Job]) -> Bool {
 
 pub spec fn keeps_waves(before: [Job], after: [Job]) -> Bool {
   before.size <= after.size and every id, job in before {
-    job.invitations.size <= after[id].invitations.size
-      and every at, it in job.invitations { after[id].invitations[at].wave == it.wave }
+    job.invitations.size <= after[id].invitations.size and every at, it in job.invitations {
+      after[id].invitations[at].wave == it.wave and after[id].invitations[at].pick == it.pick
+    }
   }
 }
 
