@@ -16,7 +16,8 @@ been tried only in Chromium. SPEC.md is its brief.
 "however busy they are", but the brief says that invitations go only to people with free capacity.
 The brief's rule is kept. An extra seat passes the inbox limit, however full the inbox, and never
 goes to somebody who has no room for another job. So a wave can still go out short while such
-people are left.
+people are left. In market 1, under a policy that meets all four goals, that's so for 3 of the 35
+waves that are still short.
 
 ## Using it
 
@@ -114,20 +115,27 @@ clock in the others. If two tabs save within a few milliseconds, the later save 
   anybody's hidden talent is. The lead's market runs on her policy, and its twin on the old habit.
 - **A wave that goes out has at most twelve people,** and nobody is invited to the same job twice.
   It's the size that the policy asks for that job, scaled and rounded as above, unless it runs out
-  of people who are free and under any inbox limit that the job has to keep. It goes out when it's
-  due and not before, and waits only if there's nobody to invite. None goes out beyond "Waves, at
-  most", even if the wait is skipped. At 100% and 100%, it's sized for the number or aim itself.
-- **What's recorded of a wave is true, and never changes:** what it was sized for, and whether it
-  went out early or short.
+  of people. Those are the free ones, who could take the job and are under any inbox limit that it
+  has to keep, and with top-ups on, all who could take it. It goes out when it's due and not before,
+  and waits only if there's nobody to invite. None goes out beyond "Waves, at most", even if the
+  wait is skipped. At 100% and 100%, it's sized for the number or aim itself.
+- **An extra seat is a last resort.** There's none unless the switch is on, there's an inbox limit,
+  the wave isn't yet full, and every free person is already in it. Everyone who is invited past the
+  limit that the job has to keep has an extra seat, and nobody else does.
+- **What's recorded of a wave is true, and never changes:** what it was sized for, whether it went
+  out early or short, and who has which kind of seat.
 - **Each lost job has exactly one reason,** the first that fits. No other job has one, and no later
   step alters it, under any policy.
 - **Each group of rows in Jobs adds up to all jobs,** in jobs closed and filled, unpaid hours and each
   reason. In every row, the jobs filled and lost add up to those closed, and the row for all jobs
   has the tiles' counts. The list has the twenty latest lost jobs in order, or as many as there are.
-- **Nobody is passed over.** A seat by rank goes to the highest score that's left, and the longer
-  wait breaks a tie. A reserved seat goes only to a newcomer, and to the one who has waited longest.
+- **Nobody is passed over.** A seat by rank goes to the free person with the highest score that's
+  left, and the longer wait breaks a tie. A reserved seat goes only to a free newcomer, and to the
+  one who has waited longest. An extra seat goes to whoever holds the fewest open invitations, and
+  then by rank.
 - **Newcomers get their turn.** It comes each time that their share of all the seats so far passes a
-  whole number, and that seat is reserved unless no newcomer is free. No other seat is.
+  whole number, and that seat is reserved unless no newcomer is free. No other seat is. Extra seats
+  count among all the seats so far.
 - **An invitation with no answer lapses after just two days.** A lapse goes on its holder's record,
   and never raises their reply chance. One that closes sooner leaves their replies as they were.
 - **A rating counts the reviews of that person's own jobs, each once.** A review is drawn from luck
@@ -172,8 +180,9 @@ Where the proofs stop:
   proposals and wear people out.
 - That the twin meets the same jobs and people, that a rehearsal comes out as the real year does,
   and that the early winners are chosen on January 1.
-- That whole years play as they did before the four settings for the job, when those are off. A
-  year under each preset is compared with a checksum from then, and two older saves are opened.
+- That whole years play as they did before the four settings for the job and top-ups, when those are
+  off. A year under each preset, and three more under inbox limits, are compared with checksums from
+  then, and two older saves are opened.
 - The rates, charts and lists. Page tests read them back, and compare them with sums that are
   worked out separately from the market's history, or with the owner's own figures.
 - Which row of its group a job is in, which rows are marked, and the words of a job's story.
