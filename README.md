@@ -102,52 +102,52 @@ clock in the others. If two tabs save within a few milliseconds, the later save 
 ## The rules, and what's proved
 
 `stet prove` shows that these hold for every market and policy. The first three are the brief's.
+"The books" are the market's record of its people, jobs, invitations and reviews. Somebody is "free"
+for a job if they could take it, aren't yet invited to it, and are under any inbox limit that applies.
 
 - **Invitations go only to people with the required skills and free capacity.** Anyone who holds an
   open invitation still has room for the job, and nobody works on more jobs than their capacity.
   Nothing changes a person's skills or capacity, or what a job needs.
 - **A job is awarded once, and its other invitations close at that moment.** It goes to someone who
-  sent a proposal, and no later step changes its winner or its invitations. On other jobs, an award
-  closes only the winner's invitations, and only if it takes their last slot.
+  sent a proposal, and its winner and invitations never change again. If it takes the winner's last
+  slot, their invitations to other jobs close too. Nobody else's do.
 - **Rankings use only observed replies and reviews.** Two people with the same replies and reviews
-  get the same score. In each step people act first, and then the console has one turn. If two
-  markets' books read the same at that point, they end the step with the same invitations, whatever
-  anybody's hidden talent is. The lead's market runs on her policy, and its twin on the old habit.
-- **A wave that goes out has at most twelve people,** and nobody is invited to the same job twice.
-  It's the size that the policy asks for that job, scaled and rounded as above, unless it runs out
-  of people. Those are the free ones, who could take the job and are under any inbox limit that it
-  has to keep, and with top-ups on, all who could take it. It goes out when it's due and not before,
-  and waits only if there's nobody to invite. None goes out beyond "Waves, at most", even if the
-  wait is skipped. At 100% and 100%, it's sized for the number or aim itself.
+  get the same score. Two markets whose books read the same send the same invitations under the same
+  policy, whatever anybody's hidden talent is.
+- **The lead's market runs on her policy,** and its twin on the old habit.
+- **A wave goes out when it's due, and not before.** It waits only if nobody is left to invite once
+  the other jobs have had their waves. None goes out beyond "Waves, at most", even if the wait is
+  skipped.
+- **A wave is the size that the policy asks for that job,** scaled and rounded as above. It's short
+  only if it runs out of free people, or with top-ups on, of all who could take the job. It never
+  has more than twelve people, and nobody is invited to the same job twice.
 - **An extra seat is a last resort.** There's none unless the switch is on, there's an inbox limit,
-  the wave isn't yet full, and every free person is already in it. Everyone who is invited past the
-  limit that the job has to keep has an extra seat, and nobody else does.
+  the wave isn't yet full, and every free person is already in it. Everyone who is invited without
+  being free has an extra seat, and nobody else does.
 - **What's recorded of a wave is true, and never changes:** what it was sized for, whether it went
   out early or short, and who has which kind of seat.
-- **Each lost job has exactly one reason,** the first that fits. No other job has one, and no later
-  step alters it, under any policy.
+- **Nobody is passed over.** A seat by rank goes to the free person with the highest score, and the
+  longer wait breaks a tie. A reserved seat goes to the free newcomer who has waited longest. An
+  extra seat goes to whoever holds the fewest open invitations, and then by rank.
+- **Newcomers get their turn, if one of them is free.** At a share of 20%, every fifth invitation is
+  their turn, counting across all jobs and all kinds of seat. No other seat is reserved. A missed turn
+  isn't made up, so they can get fewer reserved seats than their share.
+- **An invitation with no answer lapses after exactly two days.** A lapse goes on its holder's record,
+  and never raises their reply chance. An invitation that closes sooner doesn't count against them.
+- **A rating counts the reviews of that person's own jobs, each once.** A review depends on luck and
+  the worker's talent, and on nobody else's. More stars from as many reviews, or more proposals from
+  as many replies, never lower a score.
+- **Each lost job has exactly one reason,** the first that fits its books. No other job has one, and
+  it never changes.
 - **Each group of rows in Jobs adds up to all jobs,** in jobs closed and filled, unpaid hours and each
   reason. In every row, the jobs filled and lost add up to those closed, and the row for all jobs
   has the tiles' counts. The list has the twenty latest lost jobs in order, or as many as there are.
-- **Nobody is passed over.** A seat by rank goes to the free person with the highest score that's
-  left, and the longer wait breaks a tie. A reserved seat goes only to a free newcomer, and to the
-  one who has waited longest. An extra seat goes to whoever holds the fewest open invitations, and
-  then by rank.
-- **Newcomers get their turn.** It comes each time that their share of all the seats so far passes a
-  whole number, and that seat is reserved unless no newcomer is free. No other seat is. Extra seats
-  count among all the seats so far.
-- **An invitation with no answer lapses after just two days.** A lapse goes on its holder's record,
-  and never raises their reply chance. One that closes sooner leaves their replies as they were.
-- **A rating counts the reviews of that person's own jobs, each once.** A review is drawn from luck
-  and the worker's talent, and nobody else's. Better reviews or more proposals, out of the same
-  number, never lower a score.
-- **The report's moves are all ones that the policy's ranges allow.** Of a goal's three moves, it
-  picks the first two that they allow, or as many as there are.
-- **The two reasons for leaving add up to the total in a tip,** and each counts just the people who
-  left for that reason.
-- The counts of jobs closed and filled, early winners' hires, unpaid hours and departures are those
-  of the books, and each hour is in one month. The early winners are all different people, and
-  nobody left off had won more.
+- **The counts behind the four goals match the books:** jobs closed and filled, early winners' hires,
+  unpaid hours, and departures for each reason. In a tip, the two reasons add up to the total. Nothing
+  is counted in two months.
+- **The early winners are all different people,** and nobody who was left off had won more.
+- **The report advises only moves that the policy's ranges allow.** Of a goal's three moves, it picks
+  the first two that are allowed, or as many as there are.
 
 The limits in package.stet make the compiler refuse the ways around these. Only one chart may call
 `reveal_talent`, and nothing else outside simulation/ may call the crowd, the clients or the dice.
@@ -157,13 +157,17 @@ to adopt one.
 
 Where the proofs stop:
 
-- Talent does reach the books, through reviews and through whom clients hire. The proof about talent
-  takes whatever people did in a step as observed. A rehearsal plays the real people too, but it's
-  the lead who acts on it.
+- The counts and the reasons for loss take the books as they find them. It's only tested that a lost
+  job's proposals are booked as unpaid, that a client leaves at the deadline, and that a freelancer's
+  reason for leaving is the right one. So is the period that a tile or a row covers.
+- When several jobs want the same people, the oldest job picks first. That order is only tested.
+- Talent does reach the books, through reviews and through whom clients hire. What's proved is that
+  the console sees nothing but the books. A rehearsal plays the real people too, but it's the lead
+  who acts on it.
 - The rules on ranks use the console's own score and reply chance, whose formulas are only tested.
-- They take a policy's ranges as given, such as a wave size from 1 to 12. Those are checked at run
-  time, when a control sets one or a save is read. So are a job's two to four days and one to three
-  hours, when it's posted.
+- The proofs take a policy's ranges as given, such as a wave size from 1 to 12. Those are checked at
+  run time, when a control sets one or a save is read. So are a job's two to four days and one to
+  three hours, when it's posted.
 - They say nothing of a step that panics. Indexes and sums that aren't proved safe are checked at
   run time too.
 - No proof says what the page draws, or that a control sets the policy that it shows.
