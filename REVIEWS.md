@@ -55,3 +55,62 @@ All of it was on the built page in Chromium, but for the counts of seats and the
 - Four slips in a copy of the code, with which every claim was still proved: a lost job forgets its
   proposals, a client stays a day past the deadline, the worn out are said to have given up waiting,
   and the year's figures leave out December. The committed code has none of these.
+
+## 2027-01-09, of 54ee8bd
+
+A second look, where the review above didn't go. I found two bugs, both in getting at a tip, and
+none in who is invited, hired or counted. The code is the same, so that review's findings still stand.
+
+### Bug 1: on a touch screen, no tip can be opened
+
+**Input.** On a phone (390 × 844) or a tablet (1,180 × 820), in a new market 1, tap Next month and
+then Months. Tap January in the chart of jobs filled, or hold a finger on it.
+
+**The right answer** is "January: 88.5%, old habit 88.5%", which the arrow keys show on that same
+screen. The page is fitted to phones, and README.md sends the lead to the tips for a month's figures
+and its two reasons for leaving. Months gives them nowhere else.
+
+**What it did.** The column was shaded and took the focus, and no tip came. It's the same in "How
+many is enough?", on the ring's seats, on the talent chart's dots and on a tile's heading. So with a
+finger alone, the lead can't read a month's or a rehearsed year's figures, or learn who a seat or a
+dot is.
+
+### Bug 2, a small one: the keyboard skips "Who gets the work"
+
+**Input.** In a new market 1, press Next month, open Freelancers, and press Tab and the arrows.
+
+**The right answer** is that Tab stops at the chart, and the right arrow shows "Esi Ferrari: 15", as
+the mouse does. README.md and the help both say that in a chart the arrows show each mark's tip.
+
+**What it did.** Tab goes past it to the talent chart, and no bar ever gets the focus. The test of
+the keyboard leaves these bars out on purpose, since the table has the same figures. But README.md
+and the help name no exception, and README.md lists "the keyboard reaches each tip" as tested.
+
+### For the owner to decide
+
+1. **Scrolling the policy on a phone can change it.** In a new market 1, open Policy and swipe
+   straight up, starting on the right part of the "Rush jobs" slider. The sheet scrolled, and the
+   setting went from 100% to 250% and was saved. A bare slider does this in Chromium too, but here
+   nine of them span a sheet that has to be scrolled.
+2. **Freelancers includes people who left before January.** After a year of the old habit in market
+   1, the tile and the report say that 56 left, and the table marks 57. The extra one is also among
+   the "74 of the 126" who got no hires this year. The two counts differed in 24 of 30 saves, by up
+   to 3. Should those people be left out, or marked?
+3. **A tab left open from before top-ups shows other figures for the same year,** with no warning.
+   On July 1 under Careful with top-ups in market 1, it showed 89.3% filled, and the new tab 91.7%.
+   Nothing is lost: a move in the old tab isn't saved, and it says so then.
+
+### What I tried
+
+All of it was on the released page in Chromium. Touch was Chromium's emulation, and not a real device.
+
+- About 650 random moves with the real controls, often with the clock running. At 81 points I compared
+  all that Floor, Months, Jobs or Freelancers drew with a fresh load of the save, and it was the same.
+- 30 saves, mostly with extreme policies. Each wave in 409 stories agreed with its own size, chances
+  and "short". The stories agreed with the ring's counts and the table's inboxes, the table's hires
+  and unpaid hours with the tiles, and Months' departures with their tile.
+- A rehearsal whose worker can't be loaded, and one interrupted by 25 presses of presets, by other
+  tabs and by another market. Each came out as an undisturbed one does.
+- The year ending under a lost job's story, the policy's sheet and the table's menu, and then
+  starting over. The shortcut N with Caps Lock, on a slider and inside dialogs. Storage that the
+  browser refuses, where the page plays on and warns.
