@@ -1,5 +1,5 @@
 // What the lead does at the page, in several tests.
-import test_tabs { BrowserTab, css, wait }
+import test_tabs { BrowserTab, css, open_blank_tab, wait }
 
 pub const skip_wait = "Skip the wait when nobody's left"
 pub const ignore_limit = "Two-skill jobs ignore the inbox limit"
@@ -52,3 +52,20 @@ pub fn is_fitted(tab: BrowserTab) -> Bool {
 }
 
 pub fn tiles(tab: BrowserTab) -> Text { tab.texts(css(".tile .value")).join(", ") }
+
+pub fn open_phone() -> BrowserTab {
+  tab = open_blank_tab()
+  tab.add_touch_screen()
+  tab.resize(390, 844)
+  tab.visit("/")
+  tab
+}
+
+// Puts a finger on the target, a share of the way along it, and slides it by so many pixels. The
+// finger stays down.
+pub fn slide(tab: BrowserTab, target: Str, along: F64, right: F64, down: F64) {
+  box = tab.bounding_box(target)
+  (x, y) = (along * box.width, box.height / 2.0)
+  tab.finger_down(target, x, y)
+  tab.finger_move(target, x + right, y + down)
+}
