@@ -38,6 +38,10 @@ whole year, and that tile says which period each of its numbers is for. It judge
   the total of departures, it draws those who were worn out and those who gave up waiting. The two
   always add up to the total, and the tips for departures give all three, here and in Months.
 
+The policy changes only when you set a control, and never by scrolling. A finger sets a slider by a
+tap, once it's lifted, or by a drag that begins sideways. A swipe that begins up or down sets
+nothing, wherever it goes next, and nor does a touch that stops the page from gliding.
+
 Four settings fit the invitations to the job. Like the rest of the policy, they apply to jobs that
 are already open. The old habit, the presets and older saves have 100%, 100% and both switches off,
 and then every year plays as it would without them.
@@ -194,6 +198,8 @@ Where the proofs stop:
   the advice, and that the sliders end where the policy's ranges do.
 - The lines for the two reasons for leaving, and which month is drawn as unfinished.
 - Saving and replaying a year, keeping two tabs in step, the controls, and the fit on a phone.
+- That no swipe both scrolls and changes the policy. Touch is Chromium's emulation, and not a real
+  phone. A test's page never glides, so the touch that stops one was only tried by hand.
 - That the keyboard reaches each tip, and that jobs on the floor never overlap.
 - That all four goals can be met in market 1.
 

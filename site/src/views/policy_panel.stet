@@ -1,4 +1,5 @@
 // The controls of the policy. A change applies from the next wave, even for jobs already open.
+import browser
 import icons { Icon }
 import widgets/dialog
 import ../console/policy { Policy }
@@ -6,6 +7,7 @@ import ../console/preset { Preset }
 import ../console/ranking
 import ../market/calendar
 import ../session { adopt }
+import ./finger { Finger }
 
 // The inbox slider's last stop stands for having no limit.
 const no_limit = 7
@@ -206,6 +208,16 @@ view Slider(
   is_idle: Bool = false,
   on.set: Int,
 ) {
+  var finger = Finger.lifted
+
+  fn land(press: PointerEvent) {
+    @finger = if press.touch or press.pen {
+      :landed(press.client_x, press.client_y, none)
+    } else {
+      :lifted
+    }
+  }
+
   <label class="slider" class.idle={is_idle}>
     <span class="name">{label} <b>{shown}</b></span>
     <input
@@ -217,11 +229,21 @@ view Slider(
       max={most}
       step={step}
       value={setting}
-      on.input={on.set(value)}
+      on.input={if @finger.allows(value) { on.set(value) }}
+      on.pointerdown={land(event)}
+      on.touchstart={if catches_a_glide(event.handle) { @finger = :scrolling }}
+      on.pointermove={@finger.move_to(event.client_x, event.client_y)}
+      on.pointerup={if @finger.lift() is some(tapped) { on.set(tapped) }}
+      on.pointercancel={@finger = :scrolling}
+      on.touchend={@finger = :lifted}
+      on.touchcancel={@finger = :lifted}
     />
     <small>{hint}</small>
   </label>
 }
+
+// A touch that can't be canceled has landed on a page that's still gliding, and only stops it.
+fn catches_a_glide(touch: EventHandle) -> Bool { browser.event_of(touch)?.cancelable == false }
 
 view Switch(label: Str, hint: Str, is_on: Bool, is_idle: Bool, on.set: Bool) {
   <label class="switch" class.idle={is_idle}>

@@ -28,12 +28,14 @@ test "a swipe up from a slider scrolls the sheet, and the year is still the old 
   expect tab.value(rush) == "100"
 
   for label in [
-    "People in a wave", "Long proposals", "Waves, at most", "Wait between waves",
+    "People in a wave", "Long proposals", "Waves, at most",
     "Weight on replies", "Seats for newcomers", "Inbox limit",
   ] {
     swipe_up(tab, in_sheet(label))
   }
 
+  // The wait between waves is disabled.
+  swipe_up(tab, css("dialog .slider.idle"))
   tab.tap("Done")
   finish_year(tab)
   tab.tap("Months")
