@@ -45,3 +45,117 @@ test "an open tip gets its rehearsed year's result" {
   wait(1s)
   expect tip(tab) == ["At 12: 92.4%"]
 }
+
+// One mark of each kind whose words change, and the tab that it's in.
+const changing: List<(Text, Text)> = [
+  ("Floor", ".seat[data-tip^='Jun Mensah']"),
+  ("Months", "#chart-departures .column:nth-child(3 of .column)"),
+  ("Freelancers", ".bar[data-tip^='Wen Sato']"),
+  ("Freelancers", ".point[data-tip^='Wen Sato']"),
+  ("How many is enough?", "#chart-unpaid .column:nth-child(7 of .column)"),
+]
+
+type Way = pointer | keys
+
+fn open_tip(tab: BrowserTab, mark: Str, way: Way) {
+  match way {
+    :pointer => tab.hover(css(mark))
+    :keys => {
+      tab.press("shift")
+      tab.focus(css(mark))
+    }
+  }
+
+  wait(310ms)
+}
+
+// Whatever can move the page on while the pointer, the focus and the fingers stay where they are.
+type Change = next_month | clock | other_tab_plays | other_tab_sets_policy
+
+fn make(change: Change, tab: BrowserTab, other: BrowserTab) {
+  match change {
+    :next_month => tab.press("n")
+    :clock => {
+      tab.press("p")
+      wait(2s)
+      tab.press("p")
+    }
+    :other_tab_plays => other.click("Next month")
+    :other_tab_sets_policy => other.type("Seats for newcomers", "20")
+  }
+}
+
+test "however a tip was opened and the page moves on, it stays open and says what its mark does" {
+  set_time_limit(240s)
+  (name, mark) = changing[each(0..changing.size)]
+  way = Way.all[each(0..Way.all.size)]
+
+  // The keyboard doesn't reach the bars.
+  if way == :keys and mark.starts_with(".bar") { return }
+  (tab, other) = (open_tab("/"), open_tab("/"))
+  tab.click("Next month")
+  tab.click(name)
+  open_tip(tab, mark, way)
+
+  var said = Set.of(tip(tab))
+  for change in Change.all {
+    make(change, tab, other)
+
+    // Another mark may have moved under the pointer.
+    is_on_a_mark = way == :pointer and tab.count(css("[data-tip]:hover")) == 1
+    words = tab.attribute(css(if is_on_a_mark { "[data-tip]:hover" } else { mark }), "data-tip")
+    expect tip(tab).map(it => some(it)) == [words]
+    said.add(tip(tab)[0])
+  }
+
+  expect said.size > 1
+}
+
+test "a tip closes when its mark goes" {
+  tab = open_tab("/")
+  tab.hover(css(".job:nth-child(1 of .job)"))
+  wait(1s)
+  expect tip(tab).size == 1
+  words = tip(tab)[0]
+  open_tab("/").click("Next month")
+  expect not tip(tab).has(words)
+}
+
+test "the pointer has to rest to open the first tip, and may then go on to the next or to the tip" {
+  tab = open_tab("/")
+  tab.click("Months")
+  tab.hover(column("filled", 1))
+  wait(250ms)
+  expect tip(tab) == []
+  wait(100ms)
+  expect tip(tab) == ["January: –"]
+  tab.hover(column("filled", 2))
+  expect tip(tab) == ["February: –"]
+  tab.hover(role(:tooltip))
+  wait(1s)
+  expect tip(tab) == ["February: –"]
+  expect tab.count(css("[data-tip][aria-describedby]")) == 1
+  expect tab.attribute(column("filled", 2), "aria-describedby") is not none
+
+  tab.hover(css("h1"))
+  wait(150ms)
+  expect tip(tab) == [] and tab.count(css("[data-tip][aria-describedby]")) == 0
+  tab.hover(column("filled", 3))
+  expect tip(tab) == ["March: –"]
+}
+
+test "Escape, a click, a scroll, a dialog or the focus moving on closes a tip for good" {
+  set_time_limit(120s)
+  tab = open_tab("/")
+  tab.click("Months")
+  open_tip(tab, "#chart-filled .column:nth-child(1 of .column)", Way.all[each(0..Way.all.size)])
+  expect tip(tab) == ["January: –"]
+  match each("escape", "click", "scroll", "?", "tab") {
+    "click" => tab.click(column("filled", 1))
+    "scroll" => tab.scroll_by(column("filled", 1), 0.0, 20.0)
+    key => tab.press(key)
+  }
+
+  wait(1s)
+  expect tip(tab) == []
+}
