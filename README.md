@@ -38,6 +38,10 @@ whole year, and that tile says which period each of its numbers is for. It judge
   the total of departures, it draws those who were worn out and those who gave up waiting. The two
   always add up to the total, and the tips for departures give all three, here and in Months.
 
+An open tip keeps up with the page, and stays open through P and N. It closes if its mark goes, and
+on Escape, a click, a scroll or a move of the focus. If marks move under a resting pointer, the tip
+is for whichever comes under it, and if none does, it follows its own.
+
 The policy changes only when you set a control, and never by scrolling. A finger sets a slider by a
 tap, once it's lifted, or by a drag that begins sideways. A swipe that begins up or down sets
 nothing, wherever it goes next, and nor does a touch that stops the page from gliding.
@@ -200,6 +204,7 @@ Where the proofs stop:
 - Saving and replaying a year, keeping two tabs in step, the controls, and the fit on a phone.
 - That no swipe both scrolls and changes the policy. Touch is Chromium's emulation, and not a real
   phone. A test's page never glides, so the touch that stops one was only tried by hand.
+- That an open tip stays open and says what its mark does, however it was opened.
 - That the keyboard reaches each tip, and that jobs on the floor never overlap.
 - That all four goals can be met in market 1.
 
@@ -239,10 +244,11 @@ Everything is in site/src/, and only session.stet, app.stet and views/ have vars
 | year.stet, rehearsal.stet | The year beside its untouched twin, and the years played to compare sizes |
 | session.stet, app.stet, views/ | The page |
 
-The page uses Stet's look, icons, tabs, dialogs, tooltips, shortcuts and data table. Stet has no
+The page uses Stet's look, icons, tabs, dialogs, floating panel, shortcuts and data table. Stet has no
 part for charts, so those are drawn here. It leaves out extra/panes and extra/zoomable, since the
 layout follows the window and the ring is meant to be seen whole. It leaves out avatar too, since
 a person's color here means their standing. The lost jobs are a list of buttons, as on the floor, and
-not a data table, since their order is fixed and each row only opens a story.
+not a data table, since their order is fixed and each row only opens a story. Tips are drawn by
+views/tips.stet and not by widgets/tooltips, which reads a tip's words only once.
 
 To check a change, run `stet prove --thorough` and then `stet test --thorough --scripts`.

@@ -1,6 +1,5 @@
 import widgets/shortcuts { Command }
 import widgets/tabs
-import widgets/tooltips
 import ./session
 import ./views/floor/floor { Floor }
 import ./views/help { Help }
@@ -10,6 +9,7 @@ import ./views/people/people_tab { PeopleTab }
 import ./views/policy_panel { PolicyPanel }
 import ./views/rehearsal_tab { RehearsalTab }
 import ./views/scoreboard { Scoreboard }
+import ./views/tips { Tips }
 import ./views/top_bar { TopBar }
 
 table Tab   | label: Str {
@@ -76,6 +76,6 @@ view Page() {
     if @shows_help {
       <Help on.close={@shows_help = false}><shortcuts.Sheet commands={commands}/></Help>
     }
-    <tooltips.Tooltips/>
+    <Tips/>
   </div>
 }
