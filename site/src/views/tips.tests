@@ -1,4 +1,5 @@
 import test_tabs { BrowserTab, css, open_tab, role, wait }
+import ./steps { open_phone }
 
 with test_tabs
 
@@ -44,6 +45,40 @@ test "an open tip gets its rehearsed year's result" {
   expect tip(tab) == ["At 12: –"]
   wait(1s)
   expect tip(tab) == ["At 12: 92.4%"]
+}
+
+fn is_on_the_phone(tab: BrowserTab) -> Bool {
+  box = tab.bounding_box(role(:tooltip))
+  0.0 <= box.x and box.x + box.width <= 390.0 and 0.0 <= box.y and box.y + box.height <= 844.0
+}
+
+test "a tap opens a month's tip or a seat's, and a job still opens on the first tap" {
+  set_time_limit(120s)
+  tab = open_phone()
+  for button in ["Next month", "Months"] { tab.tap(button) }
+  tab.tap(column("filled", 1))
+  expect tip(tab) == ["January: 88.5%, old habit 88.5%"]
+  tab.tap(column("departures", 1))
+  wait(5s)
+  expect tip(tab) == ["January: 1 (0 worn out, 1 gave up waiting), old habit 1"]
+  expect is_on_the_phone(tab)
+
+  tab.tap("Floor")
+  expect tip(tab) == []
+  tab.tap(css(".seat[data-tip^='Jun Mensah']"))
+  expect tip(tab)
+    == ["Jun Mensah, Design. 2 open invitations, 1 of 2 slots in use, 3 hires in 30 days."]
+  tab.tap(css(".job:nth-child(1 of .job)"))
+  wait(1s)
+  expect tab.count(css(".story")) == 1 and tip(tab) == []
+}
+
+test "a tapped tip keeps up with the clock" {
+  set_time_limit(120s)
+  tab = open_phone()
+  play_february(tab)
+  tab.tap(column("filled", 2))
+  expect_february_to_finish(tab)
 }
 
 // One mark of each kind whose words change, and the tab that it's in.
