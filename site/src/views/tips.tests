@@ -1,5 +1,5 @@
 import test_tabs { BrowserTab, css, open_tab, role, wait }
-import ./steps { open_phone }
+import ./steps { open_phone, slide }
 
 with test_tabs
 
@@ -81,6 +81,85 @@ test "a tapped tip keeps up with the clock" {
   expect_february_to_finish(tab)
 }
 
+// Each row of marks that the page may have.
+const rows: List<Text> = [
+  ".timeline li", ".tile h3", ".seat", ".bar", ".point", "#chart-filled .column",
+  "#chart-unpaid .column", "#chart-concentration .column", "#chart-departures .column",
+]
+
+test "a tap on any kind of mark opens its own tip, wholly on the screen" {
+  set_time_limit(240s)
+  tab = open_phone()
+  tab.tap("Next month")
+  tab.tap(each("Floor", "Months", "Jobs", "Freelancers", "How many is enough?"))
+  wait(1s)
+
+  // A tap presses the buttons and the jobs, and no other kind is left out.
+  expect rows.sum(row => tab.count(css(row))) == tab.count(css("[data-tip]:not(button, .job)"))
+  for row in rows {
+    count = tab.count(css(row))
+    if count == 0 { continue }
+    for place in [1, count] {
+      mark = css(
+        if row == ".tile h3" {
+          ".tile:nth-child({place}) h3"
+        } else {
+          "{row}:nth-child({place} of {row})"
+        }
+      )
+      tab.tap(mark)
+      expect tip(tab).map(it => some(it)) == [tab.attribute(mark, "data-tip")]
+      expect is_on_the_phone(tab)
+    }
+  }
+}
+
+test "a tapped tip stays until she taps something else or scrolls, and a swipe opens none" {
+  set_time_limit(120s)
+  tab = open_phone()
+  tab.tap("Months")
+  for _ in 0..2 { tab.tap(column("filled", 1)) }
+  wait(10s)
+  expect tip(tab) == ["January: –"]
+  match each("words", "button", "swipe from it", "swipe from another") {
+    "words" => tab.tap(css("#chart-filled h3"))
+    "button" => {
+      tab.tap("Start over")
+      expect tab.is_visible("Restart the year")
+    }
+    swipe => {
+      slide(tab, column("filled", if swipe == "swipe from it" { 1 } else { 9 }), 0.5, 0.0, -60.0)
+      tab.finger_up()
+    }
+  }
+
+  wait(1s)
+  expect tip(tab) == []
+}
+
+test "a tapped tip doesn't keep a tap from the button under it" {
+  tab = open_phone()
+  tab.tap(css(".timeline li:nth-child(3)"))
+  (over, play) = (tab.bounding_box(role(:tooltip)), tab.bounding_box("Start the year"))
+  expect over.overlaps(play)
+  tab.finger_down("Start the year", over.x + over.width / 2.0 - play.x, 3.0)
+  tab.finger_up()
+  expect tab.is_visible("Pause") and tip(tab) == []
+}
+
+test "a tapped tip stays when the page above it grows, and the browser scrolls to keep her place" {
+  set_time_limit(120s)
+  tab = open_phone()
+  tab.tap("Months")
+  tab.tap(column("departures", 1))
+  wait(1s)
+  top = tab.bounding_box(css("h1")).y
+  open_tab("/").click("Next month")
+  wait(1s)
+  expect tab.bounding_box(css("h1")).y != top
+  expect tip(tab) == ["January: 1 (0 worn out, 1 gave up waiting), old habit 1"]
+}
+
 // One mark of each kind whose words change, and the tab that it's in.
 const changing: List<(Text, Text)> = [
   ("Floor", ".seat[data-tip^='Jun Mensah']"),
@@ -90,7 +169,7 @@ const changing: List<(Text, Text)> = [
   ("How many is enough?", "#chart-unpaid .column:nth-child(7 of .column)"),
 ]
 
-type Way = pointer | keys
+type Way = pointer | keys | finger
 
 fn open_tip(tab: BrowserTab, mark: Str, way: Way) {
   match way {
@@ -99,6 +178,7 @@ fn open_tip(tab: BrowserTab, mark: Str, way: Way) {
       tab.press("shift")
       tab.focus(css(mark))
     }
+    :finger => tab.tap(css(mark))
   }
 
   wait(310ms)
