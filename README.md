@@ -40,7 +40,10 @@ whole year, and that tile says which period each of its numbers is for. It judge
 
 An open tip keeps up with the page, and stays open through P and N. It closes if its mark goes, and
 on Escape, a click, a scroll or a move of the focus. If marks move under a resting pointer, the tip
-is for whichever comes under it, and if none does, it follows its own.
+is for whichever comes under it, and if none does, it follows its own. On a touch screen, a tap on
+a column, a bar, a dot, a seat, a season or a tile's heading opens its tip, which stays until you
+tap something else or scroll. A tap on the tip goes to whatever it covers. Buttons and the ring's
+jobs act on the first tap, and open no tip.
 
 The policy changes only when you set a control, and never by scrolling. A finger sets a slider by a
 tap, once it's lifted, or by a drag that begins sideways. A swipe that begins up or down sets
@@ -204,7 +207,8 @@ Where the proofs stop:
 - Saving and replaying a year, keeping two tabs in step, the controls, and the fit on a phone.
 - That no swipe both scrolls and changes the policy. Touch is Chromium's emulation, and not a real
   phone. A test's page never glides, so the touch that stops one was only tried by hand.
-- That an open tip stays open and says what its mark does, however it was opened.
+- That an open tip stays open and says what its mark does, however it was opened, and that a tap
+  opens each kind wholly on a phone's screen.
 - That the keyboard reaches each tip, and that jobs on the floor never overlap.
 - That all four goals can be met in market 1.
 
@@ -249,6 +253,7 @@ part for charts, so those are drawn here. It leaves out extra/panes and extra/zo
 layout follows the window and the ring is meant to be seen whole. It leaves out avatar too, since
 a person's color here means their standing. The lost jobs are a list of buttons, as on the floor, and
 not a data table, since their order is fixed and each row only opens a story. Tips are drawn by
-views/tips.stet and not by widgets/tooltips, which reads a tip's words only once.
+views/tips.stet and not by widgets/tooltips, which reads a tip's words only once and opens
+none for a finger.
 
 To check a change, run `stet prove --thorough` and then `stet test --thorough --scripts`.

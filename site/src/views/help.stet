@@ -74,7 +74,8 @@ pub view Help(children: view(), on.close) {
     <h3>"Keys"</h3>
     children()
     <p>
-      "Tab to a chart, the ring or the seasons, and the left and right arrows show each mark's tip."
+      "Tab to a chart, the ring or the seasons, and the left and right arrows show each mark's tip. "
+      "On a touch screen, tap the mark."
     </p>
   </dialog.Dialog>
 }

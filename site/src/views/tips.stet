@@ -11,7 +11,10 @@ const crossing = 100ms
 
 const marks = "[data-tip]"
 
-type Opener = pointer | keys
+// A button or a job has no tabindex. It acts on the first tap, and opens no tip.
+const tappable = "[data-tip][tabindex]"
+
+type Opener = pointer | keys | finger
 data Tip { mark: browser.Element, opener: Opener }
 
 var open: Tip? = none
@@ -29,6 +32,7 @@ pub view Tips() {
     document.on_pointerover(event => if event.pointer_type != "touch" { slide_under(event) })
     document.on_pointerout(event => if event.related_target is none { point_at(none) })
     document.on_pointerdown(_ => close())
+    document.on_pointerup(event => if event.pointer_type != "mouse" { tap(event) })
     document.on_focusin(event => follow_focus(event))
     document.on_focusout(_ => lose_focus())
     await sleep(forever)
@@ -49,13 +53,13 @@ pub view Tips() {
     await sleep(forever)
   }
 
-  if @open is not none {
+  if @open is some(tip) {
     <floating.Panel
       id="tip"
       anchor={:element("[aria-describedby=tip]")}
       placement={floating.Placement { align: :center }}
     >
-      <div role="tooltip">{@shown}</div>
+      <div role="tooltip" class.tapped={tip.opener == :finger}>{@shown}</div>
     </floating.Panel>
   }
 }
@@ -129,8 +133,18 @@ action stay_ready() {
   await sleep(rest)
 }
 
+// A finger that scrolls is never heard to lift, so this is only for a tap or a long press.
+fn tap(event: browser.PointerEvent) {
+  // The browser moves a tap to a mark nearby. That helps with a near miss, but not with a hit.
+  nearby = closest(event, tappable) else return
+  hit = document.element_from_point(event.client_x, event.client_y)?.closest(tappable)
+  show(hit else nearby, :finger)
+}
+
+// A tap gives a mark the focus too, but not visibly.
 fn follow_focus(event: browser.Event) {
-  if closest(event, "{marks}:focus-visible") is some(mark) { show(mark, :keys) } else { close() }
+  mark = closest(event, marks) else return close()
+  if mark.matches(":focus-visible") { show(mark, :keys) }
 }
 
 // A mark keeps the focus while she's in another window.

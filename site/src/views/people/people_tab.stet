@@ -41,6 +41,7 @@ view Spread(everyone: [Person]) {
           class="bar {person.standing.name}"
           style.height="{@axis.percent(person.hires)}%"
           data-tip="{person.name}: {person.hires}"
+          tabindex="-1"
         ></div>
       }
     </div>
