@@ -1,7 +1,8 @@
-import test_tabs { css, open_tab, wait }
+import test_tabs { BrowserTab, css, open_tab, wait }
 import ../../simulation/world { World }
 import ../expected { market_on }
 import ../../console/policy
+import ../steps { finish_year, start_over }
 
 with test_tabs
 
@@ -123,4 +124,55 @@ test "a very low rating is drawn at its own place on the axis" {
   expect tab.texts(css("#talent .stars")) == ["2 ★", "3 ★", "4 ★", "5 ★"]
   expect tab.attribute(css(".point[data-tip*=' 2.27 stars']"), "style")?.contains("left: 9%;")
     == true
+}
+
+// How many rows of the table a search finds.
+fn rows_with(tab: BrowserTab, words: Str) -> Int {
+  tab.type("Search", words)
+  wait(1s)
+  var count = tab.count(css("tbody tr"), showing: words)
+  while tab.is_visible("Next page") and tab.is_enabled("Next page") {
+    tab.click("Next page")
+    count += tab.count(css("tbody tr"), showing: words)
+  }
+
+  count
+}
+
+// How many bars, dots and rows the person has.
+fn marks_of(tab: BrowserTab, name: Str) -> List<Int> {
+  [".bar", ".point"].map(kind => tab.count(css("{kind}[data-tip^='{name}:']")))
+    + [rows_with(tab, name)]
+}
+
+fn finding(tab: BrowserTab) -> Text { tab.texts(css("#spread .finding")).join("") }
+
+test "somebody who left last December is listed only until the year starts" {
+  set_time_limit(120s)
+  tab = open_tab("/")
+  tab.click("Freelancers")
+  expect finding(tab).ends_with(" 33 of the 61 got none.")
+  expect marks_of(tab, "Pavel Costa") == [1, 1, 1]
+
+  tab.click("Next month")
+  expect finding(tab).ends_with(" 38 of the 65 got none.")
+  expect marks_of(tab, "Pavel Costa") == [0, 0, 0]
+
+  finish_year(tab)
+  expect finding(tab) == "Half of the hires went to 9 people. 73 of the 125 got none."
+  expect [rows_with(tab, "Left, worn out"), rows_with(tab, "Left, overlooked")] == [7, 49]
+  expect tab.count(css(".point.gone")) == 56 and tab.texts(css(".tile .value"))[3] == "56"
+
+  // The Floor still has everybody's seat.
+  tab.click("Floor")
+  expect tab.count(css(".seat")) == 126 and tab.count(css(".seat.gone")) == 57
+}
+
+test "somebody who left last November is never listed" {
+  tab = open_tab("/")
+  start_over(tab, 14)
+  tab.click("Freelancers")
+  expect finding(tab).ends_with(" 36 of the 62 got none.")
+  expect tab.texts(css(".tile .value"))[3] == "3" and rows_with(tab, "Left, ") == 3
+  expect marks_of(tab, "Ines Osei") == [0, 0, 0]
 }
