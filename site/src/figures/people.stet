@@ -32,6 +32,16 @@ pub Written is Fields
 
 // The most hired come first.
 pub fn of(market: Market, early_winners: [PersonId], period: Period) -> List<Person> {
+  // As many are marked as gone as the tally says left, in any period that reaches to the present.
+  claim if market.people.all(person => person.departure is not some(gone) or gone.at < period.to) {
+    sum = tally.of(market, early_winners, period)
+    result.count(line => not line.is_here) == sum.worn_out + sum.overlooked
+  }
+
+  // Nobody who is still here is missing.
+  claim result.count(line => line.is_here)
+    == market.people.count(person => person.departure is none)
+
   (inboxes, hires, unpaid) =
     (market.inboxes(), roster.hires(market, period), unpaid_hours(market, period))
   var lines = List<Person>()
