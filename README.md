@@ -33,7 +33,9 @@ whole year, and that tile says which period each of its numbers is for. It judge
 - **Months** charts jobs filled, unpaid effort, the early winners' share and departures. A month
   that's under way has hollow dots, and its tips begin with words such as "April so far".
 - **Jobs** shows which kinds of job are lost, and why. Choose a lost job to see its story.
-- **Freelancers** shows who gets the work, and can reveal the talent that the console can't see.
+- **Freelancers** shows who gets the work, and can reveal the talent that the console can't see. Its
+  table, charts and sentences leave out anyone who left before the tiles' period began. The Floor
+  keeps their seats.
 - **How many is enough?** plays the whole year at twelve sizes of wave, under your policy. Beside
   the total of departures, it draws those who were worn out and those who gave up waiting. The two
   always add up to the total, and the tips for departures give all three, here and in Months.
@@ -156,6 +158,9 @@ for a job if they could take it, aren't yet invited to it, and are under any inb
 - **The counts behind the four goals match the books:** jobs closed and filled, early winners' hires,
   unpaid hours, and departures for each reason. In a tip, the two reasons add up to the total. Nothing
   is counted in two months.
+- **Freelancers marks as many people as gone as the tile says left,** and lists as many others as
+  are still here. That it's given the tiles' period, and that its hires and unpaid hours add up to
+  theirs, is only tested.
 - **The early winners are all different people,** and nobody who was left off had won more.
 - **The report advises only moves that the policy's ranges allow.** Of a goal's three moves, it picks
   the first two that are allowed, or as many as there are.

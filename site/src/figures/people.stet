@@ -30,7 +30,7 @@ pub data Written { chance: Text, rating: Text, unpaid_hours: Text }
 pub Person is Fields
 pub Written is Fields
 
-// The most hired come first.
+// The most hired come first. Whoever left before the period began is left out.
 pub fn of(market: Market, early_winners: [PersonId], period: Period) -> List<Person> {
   // As many are marked as gone as the tally says left, in any period that reaches to the present.
   claim if market.people.all(person => person.departure is not some(gone) or gone.at < period.to) {
@@ -46,6 +46,10 @@ pub fn of(market: Market, early_winners: [PersonId], period: Period) -> List<Per
     (market.inboxes(), roster.hires(market, period), unpaid_hours(market, period))
   var lines = List<Person>()
   for id, it in market.people {
+    invariant lines.count(line => line.is_here) == market.people[..id].count(person => person.departure is none)
+    invariant lines.count(line => not line.is_here) == market.people[..id].count(person => person.departure is some(gone) and gone.at >= period.from)
+
+    if it.departure is some(gone) and gone.at < period.from { continue }
     (chance, rating) = (ranking.reply_chance(it.record), ranking.rating(it.record))
     lines.push(Person {
       id,

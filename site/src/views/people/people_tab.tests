@@ -15,12 +15,19 @@ fn hires_by_march() -> List<Int> {
   )
 }
 
+// Those who hadn't left by January 1.
+fn listed_in_march() -> List<Int> {
+  people = market_on(60).people
+  List.filled_by(people.size, id => Int(id)).filter(id => (people[id].departure?.at else 0) >= 0)
+}
+
 test "the bars and the sentence under them show how the work is spread" {
   tab = open_tab("/")
   for _ in 0..2 { tab.click("Next month") }
   tab.click("Freelancers")
 
-  hires = hires_by_march().sorted().reversed()
+  won = hires_by_march()
+  hires = listed_in_march().map(id => won[id]).sorted().reversed()
   var half = 0
   while hires[..half].sum() < hires[half..].sum() { half += 1 }
   expect tab.texts(css("#spread .finding")) == [
@@ -81,7 +88,7 @@ test "talent shows only when it's revealed, and looking changes nothing" {
   var later = copy world
   while later.market.now < 60 * 24 { later.advance(policy.old_habit) }
   hires = hires_by_march()
-  gifted = List.filled_by(hires.size, it => it).filter(it => later.crowd.reveal_talent(it) >= 420)
+  gifted = listed_in_march().filter(it => later.crowd.reveal_talent(it) >= 420)
   left = gifted.count(it => later.market.people[it].departure is not none)
   expect tab.texts(css("#talent .finding")) == [
     "{gifted.size} people deserve 4.20 stars or more. "
