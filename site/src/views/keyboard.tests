@@ -14,6 +14,22 @@ test "a month's figure can be read from its chart with the keyboard" {
   expect tab.texts(role(:tooltip)) == ["February: {filled}, old habit {filled}"]
 }
 
+test "Who gets the work is one stop for Tab, and the arrows go along its bars from the left" {
+  tab = open_tab("/")
+  for button in ["Next month", "Freelancers"] { tab.click(button) }
+
+  // The first stop is the tab's panel.
+  for _ in 0..2 { tab.press("tab") }
+  expect tab.is_focused(css("#spread .plot"))
+  for tip in ["Esi Ferrari: 15", "Uma Bakker: 15", "Wen Sato: 13"] {
+    tab.press("right")
+    expect tab.texts(role(:tooltip)) == [tip] and tab.name_of(css(":focus")) == tip
+  }
+
+  tab.press("tab")
+  expect tab.is_focused("Reveal hidden talent") and tab.texts(role(:tooltip)) == []
+}
+
 // A job's tip is in its story too, and a bar's is in the table of freelancers.
 const tipped = "[data-tip]:not(.job, .bar)"
 
