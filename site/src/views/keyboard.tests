@@ -30,8 +30,8 @@ test "Who gets the work is one stop for Tab, and the arrows go along its bars fr
   expect tab.is_focused("Reveal hidden talent") and tab.texts(role(:tooltip)) == []
 }
 
-// A job's tip is in its story too, and a bar's is in the table of freelancers.
-const tipped = "[data-tip]:not(.job, .bar)"
+// A job's tip is in its story too.
+const tipped = "[data-tip]:not(.job)"
 
 // Tabs once round the page, and goes along each picture with the right arrow.
 fn tips_reached(tab: BrowserTab) -> List<Text> {
@@ -59,6 +59,20 @@ test "the keyboard reaches every tip that the mouse does" {
   expect tips.size == tab.count(css(tipped))
   for tip in tips {
     expect tips.count(it => it == tip) == tab.count(css(`[data-tip="` + tip + `"]`))
+  }
+}
+
+test "in every chart, the arrows go along all the marks from the left" {
+  set_time_limit(180s)
+  (name, chart) =
+    each(("Months", "#chart-filled"), ("Freelancers", "#spread"), ("Freelancers", "#talent"))
+  tab = open_tab("/")
+  for button in ["Next month", name] { tab.click(button) }
+  lefts = tab.bounding_boxes(css("{chart} [data-tip]")).map(it => it.x).sorted()
+  tab.focus(css("{chart} .plot"))
+  for left in lefts {
+    tab.press("right")
+    expect tab.bounding_box(css("{chart} [data-tip]:focus")).x == left
   }
 }
 

@@ -204,9 +204,6 @@ test "however a tip was opened and the page moves on, it stays open and says wha
   set_time_limit(240s)
   (name, mark) = changing[each(0..changing.size)]
   way = Way.all[each(0..Way.all.size)]
-
-  // The keyboard doesn't reach the bars.
-  if way == :keys and mark.starts_with(".bar") { return }
   (tab, other) = (open_tab("/"), open_tab("/"))
   tab.click("Next month")
   tab.click(name)
