@@ -3,6 +3,7 @@ import ../../figures/people { Person }
 import ../../figures/roster { Standing }
 import ../../session
 import ../charts/scale
+import ../marks
 import ./people_table { PeopleTable }
 import ./talent_chart { TalentChart }
 
@@ -32,15 +33,25 @@ view Spread(everyone: [Person]) {
 
   <figure class="chart panel" id="spread">
     <figcaption><h3>"Who gets the work"</h3><small>"hires for each freelancer"</small></figcaption>
-    <div class="plot">
+    <div
+      class="plot"
+      role="group"
+      aria-label="Hires for each freelancer"
+      tabindex="0"
+      on.keydown={marks.walk(event, "#spread .bar")}
+    >
       for tick in @axis.ticks() {
         <div class="tick" style.bottom="{@axis.percent(tick)}%"><span>"{tick}"</span></div>
       }
-      for person in everyone {
+      for at, person in everyone {
+        words = "{person.name}: {person.hires}"
         <div
           class="bar {person.standing.name}"
           style.height="{@axis.percent(person.hires)}%"
-          data-tip="{person.name}: {person.hires}"
+          role="img"
+          aria-label={words}
+          data-tip={words}
+          data-place={at}
           tabindex="-1"
         ></div>
       }
