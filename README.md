@@ -10,15 +10,6 @@ quit. Meanwhile the favorites are swamped, and newcomers never get a chance.
 It's a web page with no server, written in Stet. Stet's pages are experimental, and this one has
 been tried only in Chromium. SPEC.md is its brief.
 
-## An open question for the owner
-
-**Should an extra seat go to somebody who is fully booked?** Top-ups were asked to reach people
-"however busy they are", but the brief says that invitations go only to people with free capacity.
-The brief's rule is kept. An extra seat passes the inbox limit, however full the inbox, and never
-goes to somebody who has no room for another job. So a wave can still go out short while such
-people are left. In market 1, under a policy that meets all four goals, that's so for 3 of the 35
-waves that are still short.
-
 ## Using it
 
 Press **Start the year**, change the policy as the months pass, and try to meet all four goals. A
@@ -73,8 +64,10 @@ it, and must be in the market and not yet invited to it.
 
 - These are extra seats. Whoever holds the fewest open invitations comes first, and the usual
   ranking breaks a tie. Nobody gets one while a free person is left out of that wave.
+- An extra seat never goes to somebody who is fully booked.
 - The wave stops growing when it's full, as any wave does, and is short if it still isn't. One that's
-  due with nobody free goes out with extra seats alone.
+  due with nobody free goes out with extra seats alone. A short wave that has gone out isn't filled
+  afterward.
 - An extra seat is never a newcomer's reserved seat, but it counts among all the seats so far. In
   every other way it's an ordinary invitation.
 - The switch applies to jobs that are already open, from their next wave. It's off in the old habit,
@@ -111,6 +104,13 @@ there's one wave, and no inbox limit is the loosest.
 
 The year is saved in the browser, and every tab shows that same year. A move in one tab stops the
 clock in the others. If two tabs save within a few milliseconds, the later save wins.
+
+## Known limits
+
+- "Your changes" keeps only the last change of each day.
+- A move in one window can be lost while another plays at 4× or 16×, so pause first.
+- A tab left open from an older version can show other figures until it's reloaded.
+- On a short screen the report opens scrolled to its buttons.
 
 ## The rules, and what's proved
 
