@@ -31,8 +31,8 @@ whole year, and that tile says which period each of its numbers is for. It judge
   the total of departures, it draws those who were worn out and those who gave up waiting. The two
   always add up to the total, and the tips for departures give all three, here and in Months.
 
-An open tip keeps up with the page, and stays open through P and N. It closes if its mark goes, and
-on Escape, a click, a scroll or a move of the focus. If marks move under a resting pointer, the tip
+An open tip keeps up with the page, and stays open through P and N. It closes if its mark goes or a
+dialog opens, and on Escape, Tab, a click or a scroll. If marks move under a resting pointer, the tip
 is for whichever comes under it, and if none does, it follows its own. On a touch screen, a tap on
 a column, a bar, a dot, a seat, a season or a tile's heading opens its tip, which stays until you
 tap something else or scroll. A tap on the tip goes to whatever it covers. Buttons and the ring's

@@ -42,7 +42,7 @@ pub view Tips() {
     run while @open is not none
     restart on @open
 
-    document.on_keydown(event => if event.key == "Escape" { dismiss(event) }, capture: true)
+    document.on_keydown(event => hear_key(event), capture: true)
     MutationObserver(_ => refresh())
       .observe(document, subtree: true, child_list: true, attribute_filter: ["data-tip"])
 
@@ -79,11 +79,14 @@ fn close() {
   stay_ready()
 }
 
-// Escape does nothing else while it has a tip to close.
-fn dismiss(key: browser.Event) {
-  key.prevent_default()
-  key.stop_propagation()
-  close()
+fn hear_key(press: KeyboardEvent) {
+  if press.key is "Escape" | "Tab" { close() }
+
+  // Escape does nothing else while it has a tip to close.
+  if press.key == "Escape" {
+    press.prevent_default()
+    press.stop_propagation()
+  }
 }
 
 // The browser scrolls by itself to keep her place when something above it grows. That's no reason
@@ -141,10 +144,10 @@ fn tap(event: browser.PointerEvent) {
   show(hit else nearby, :finger)
 }
 
-// A tap gives a mark the focus too, but not visibly.
+// A dialog covers the marks. Any other move of the focus may be the page's own, and closes nothing.
 fn follow_focus(event: browser.Event) {
-  mark = closest(event, marks) else return close()
-  if mark.matches(":focus-visible") { show(mark, :keys) }
+  if closest(event, "dialog") is not none { close() }
+  if closest(event, "{marks}:focus-visible") is some(mark) { show(mark, :keys) }
 }
 
 // A mark keeps the focus while she's in another window.

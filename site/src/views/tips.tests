@@ -223,6 +223,17 @@ test "however a tip was opened and the page moves on, it stays open and says wha
   expect said.size > 1
 }
 
+test "a tip stays open when the page moves the focus, because what had it has gone" {
+  set_time_limit(120s)
+  tab = open_tab("/")
+  tab.focus(css("li:first-child > .job-row"))
+  open_tip(tab, ".tile:first-child h3", :pointer)
+  tab.press("n")
+  wait(1s)
+  expect tab.is_focused(css("#jobs"))
+  expect tip(tab) == ["Jobs that ended in a hire. In the rest, the client left."]
+}
+
 test "a tip closes when its mark goes" {
   tab = open_tab("/")
   tab.hover(css(".job:nth-child(1 of .job)"))
