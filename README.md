@@ -159,8 +159,8 @@ for a job if they could take it, aren't yet invited to it, and are under any inb
   unpaid hours, and departures for each reason. In a tip, the two reasons add up to the total. Nothing
   is counted in two months.
 - **Freelancers marks as many people as gone as the tile says left,** and lists as many others as
-  are still here. That it's given the tiles' period, and that its hires and unpaid hours add up to
-  theirs, is only tested.
+  are still here, for any period that reaches to the present. It's only tested that the tab is given
+  the tiles' period, that this reaches so far, and that its hires and unpaid hours add up to theirs.
 - **The early winners are all different people,** and nobody who was left off had won more.
 - **The report advises only moves that the policy's ranges allow.** Of a goal's three moves, it picks
   the first two that are allowed, or as many as there are.
@@ -211,7 +211,7 @@ Where the proofs stop:
 - The lines for the two reasons for leaving, and which month is drawn as unfinished.
 - Saving and replaying a year, keeping two tabs in step, the controls, and the fit on a phone.
 - That no swipe both scrolls and changes the policy. Touch is Chromium's emulation, and not a real
-  phone. A test's page never glides, so the touch that stops one was only tried by hand.
+  phone. A test's page never glides, so no test covers the touch that stops one.
 - That an open tip stays open and says what its mark does, however it was opened, and that a tap
   opens each kind wholly on a phone's screen.
 - That the keyboard reaches each tip, and that jobs on the floor never overlap.

@@ -46,8 +46,11 @@ pub fn of(market: Market, early_winners: [PersonId], period: Period) -> List<Per
     (market.inboxes(), roster.hires(market, period), unpaid_hours(market, period))
   var lines = List<Person>()
   for id, it in market.people {
-    invariant lines.count(line => line.is_here) == market.people[..id].count(person => person.departure is none)
-    invariant lines.count(line => not line.is_here) == market.people[..id].count(person => person.departure is some(gone) and gone.at >= period.from)
+    invariant lines.count(line => line.is_here)
+      == market.people[..id].count(person => person.departure is none)
+    invariant lines.count(line => not line.is_here) == market.people[..id].count(
+      person => person.departure is some(gone) and gone.at >= period.from
+    )
 
     if it.departure is some(gone) and gone.at < period.from { continue }
     (chance, rating) = (ranking.reply_chance(it.record), ranking.rating(it.record))
