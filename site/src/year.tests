@@ -1,7 +1,7 @@
 import ./console/preset { Preset }
 import ./figures/measure { goals_met }
 import ./rehearsal
-import ./views/expected { careful }
+import ./simulation/fixtures { careful }
 
 type Steps = Int where 0 <= it <= 2
 

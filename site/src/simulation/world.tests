@@ -1,13 +1,7 @@
 import ../console/preset { Preset }
 import ../market/freelancer
 import ../market/samples { ask, post }
-import ../views/expected { careful }
-
-fn after_days(seed: Int, policy: Policy, days: Int) -> World {
-  var world = World(seed)
-  while world.market.now < days * calendar.day { world.advance(policy) }
-  world
-}
+import ./fixtures { careful, market_on, world_on }
 
 fn jobs_lost(world: World) -> Int {
   world.market.jobs.count(job => not job.is_open() and job.winner is none)
@@ -20,8 +14,8 @@ fn departures(world: World, reason: freelancer.Reason) -> Int {
 }
 
 test "every policy meets the same jobs and the same people" {
-  few = after_days(3, Policy { wave_size: 2 }, 30)
-  many = after_days(3, Policy { wave_size: 12, waves: 3 }, 30)
+  few = world_on(30, Policy { wave_size: 2 }, seed: 3)
+  many = world_on(30, Policy { wave_size: 12, waves: 3 }, seed: 3)
   expect few.market.jobs.map(job => job.brief) == many.market.jobs.map(job => job.brief)
   expect few.market.people.map(it => it.profile) == many.market.people.map(it => it.profile)
   expect World(4).market.jobs[0].brief != few.market.jobs[0].brief
@@ -48,7 +42,7 @@ test "with no setting fitted to the job, a year plays as it always has" {
     (4, Preset.waves, 479_939_888),
     (5, Preset.open_door, 521_739_584),
   )
-  expect fingerprint(after_days(seed, preset.settings(), 360)) == recorded
+  expect fingerprint(world_on(360, preset.settings(), seed: seed)) == recorded
 }
 
 // These were recorded before a wave could be topped up.
@@ -70,13 +64,13 @@ test "under an inbox limit, a year with no top-ups plays as it always has" {
     (6, Policy { inbox_limit: 1 }, 425_847_756),
     (7, fitted, 435_351_419),
   )
-  expect fingerprint(after_days(seed, chosen, 360)) == recorded
+  expect fingerprint(world_on(360, chosen, seed: seed)) == recorded
 }
 
 test "too few invitations lose clients, and too many waste proposals and drive people away" {
   seed = each(1, 2, 3)
-  few = after_days(seed, Policy { wave_size: 2 }, 180)
-  many = after_days(seed, Policy { wave_size: 12 }, 180)
+  few = world_on(180, Policy { wave_size: 2 }, seed: seed)
+  many = world_on(180, Policy { wave_size: 12 }, seed: seed)
   expect jobs_lost(few) > 3 * jobs_lost(many)
   expect unpaid_proposals(many) > 2 * unpaid_proposals(few)
   expect departures(many, :worn_out) > 3 * departures(few, :worn_out)
@@ -84,8 +78,8 @@ test "too few invitations lose clients, and too many waste proposals and drive p
 
 test "reserved seats keep newcomers from giving up" {
   seed = each(1, 2, 3)
-  closed = after_days(seed, Policy {}, 180)
-  open = after_days(seed, Policy { newcomer_share: 30 }, 180)
+  closed = world_on(180, Policy {}, seed: seed)
+  open = world_on(180, Policy { newcomer_share: 30 }, seed: seed)
   expect departures(open, :overlooked) < departures(closed, :overlooked)
 }
 
@@ -104,7 +98,7 @@ fn workload(world: World, person: Size, hour: Int) -> Int {
 // This reads the rules back from the history, without the market's own counts or helpers.
 test "a month under any policy keeps the rules" (seed: u16, policy: Policy) {
   set_time_limit(120s)
-  world = after_days(seed, policy, 30)
+  world = world_on(30, policy, seed: seed)
   for job in world.market.jobs.filter(job => job.brief.posted_at >= 0) {
     expect job.count(:won) == (if job.winner is none { 0 } else { 1 })
     expect (job.closed_at else world.market.now) <= job.brief.deadline
@@ -139,7 +133,7 @@ test "an invitation that gets no answer lapses after just two days, in any marke
   policy: Policy,
 ) {
   set_time_limit(120s)
-  market = after_days(seed, policy, 10).market
+  market = market_on(10, policy, seed: seed)
   sent = market.jobs.flat_map(job => job.invitations)
   expect sent.any(it => it.status == :lapsed)
   for it in sent {
@@ -188,7 +182,7 @@ test "whatever somebody does about an invitation reaches their own record, in or
 
 test "clients leave at the deadline, and work is handed in when it's due" (seed: u16) {
   set_time_limit(120s)
-  world = after_days(seed, Policy { wave_size: 2 }, 10)
+  world = world_on(10, Policy { wave_size: 2 }, seed: seed)
   for id, job in world.market.jobs {
     closed_at = job.closed_at else continue
     if job.winner is none {

@@ -1,23 +1,5 @@
 // What the page ought to show, worked out from a market's history without the page's own sums.
-import ../console/policy { Policy }
 import ../market/market { Market }
-import ../simulation/world { World }
-
-// A policy that meets all four goals in market 1.
-pub const careful = Policy {
-  sizing: :learned,
-  aim: 125,
-  waves: 4,
-  newcomer_share: 20,
-  inbox_limit: 1,
-  reply_weight: 20,
-}
-
-pub fn market_on(day: Int, chosen: Policy = Policy {}, seed: Int = 1) -> Market {
-  var world = World(seed)
-  while world.market.now < day * 24 { world.advance(chosen) }
-  world.market
-}
 
 pub fn early_winners(market: Market) -> List<Int> {
   wins = List.filled_by(

@@ -1,6 +1,7 @@
 import test_tabs { BrowserTab, css, open_tab, wait }
 import ../market/market { Market }
-import ./expected { figures, market_on, tips }
+import ../simulation/fixtures { market_on }
+import ./expected { figures, tips }
 
 with test_tabs
 

@@ -1,5 +1,6 @@
 import test_tabs { css, open_tab }
-import ./expected { figures, market_on }
+import ../simulation/fixtures { market_on }
+import ./expected { figures }
 import ./steps { finish_year, ignore_limit, set_careful, skip_wait, tiles, top_up }
 
 with test_tabs

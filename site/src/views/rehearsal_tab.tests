@@ -1,5 +1,6 @@
 import test_tabs { BrowserTab, css, open_tab, role, wait }
-import ./expected { careful, figures, market_on, tips }
+import ../simulation/fixtures { careful, market_on }
+import ./expected { figures, tips }
 import ./steps { is_fitted, set_careful, set_tailored, top_up }
 
 with test_tabs

@@ -1,5 +1,6 @@
 import test_tabs { css, open_tab, wait }
-import ./expected { figures, market_on }
+import ../simulation/fixtures { market_on }
+import ./expected { figures }
 
 with test_tabs
 

@@ -1,5 +1,6 @@
 import test_tabs { BrowserTab, css, open_tab, wait }
-import ./expected { early_winners, figures, market_on }
+import ../simulation/fixtures { market_on }
+import ./expected { early_winners, figures }
 import ../console/policy
 
 with test_tabs

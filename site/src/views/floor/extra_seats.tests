@@ -1,7 +1,7 @@
 // The owner's cases for topping up, which are all in market 4.
 import test_tabs { BrowserTab, css, open_tab }
 import ../../console/policy { Policy }
-import ../expected { careful, market_on }
+import ../../simulation/fixtures { careful, market_on }
 import ../steps { finish_year, play_hours, set_careful, start_over, tiles, top_up }
 
 with test_tabs

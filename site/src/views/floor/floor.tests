@@ -1,5 +1,6 @@
 import test_tabs { css, open_tab }
-import ../expected { early_winners, market_on }
+import ../../simulation/fixtures { market_on }
+import ../expected { early_winners }
 
 with test_tabs
 

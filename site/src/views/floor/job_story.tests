@@ -1,7 +1,7 @@
 import test_tabs { css, open_tab, wait }
 import ../../console/policy { Policy }
 import ../../console/preset { Preset }
-import ../expected { market_on }
+import ../../simulation/fixtures { market_on }
 
 with test_tabs
 

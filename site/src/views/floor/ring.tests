@@ -1,5 +1,5 @@
 import test_tabs { css, open_tab }
-import ../expected { market_on }
+import ../../simulation/fixtures { market_on }
 
 with test_tabs
 

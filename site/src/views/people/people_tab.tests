@@ -1,7 +1,5 @@
 import test_tabs { BrowserTab, css, open_tab, wait }
-import ../../simulation/world { World }
-import ../expected { market_on }
-import ../../console/policy
+import ../../simulation/fixtures { market_on, world_on }
 import ../steps { finish_year, start_over }
 
 with test_tabs
@@ -71,7 +69,7 @@ test "a freelancer's row holds what was observed of them" {
 test "talent shows only when it's revealed, and looking changes nothing" {
   tab = open_tab("/")
   tab.click("Freelancers")
-  world = World(1)
+  world = world_on(0)
   id = world.market.people.find_where(it => it.record.reviews == 0) else panic("no newcomer")
   (name, point) =
     (world.market.people[id].profile.name, css(".point:nth-child({id + 1} of .point)"))
@@ -85,9 +83,7 @@ test "talent shows only when it's revealed, and looking changes nothing" {
   expect style.contains("left: {along}%;") and style.contains("bottom: 0%;")
 
   for _ in 0..2 { tab.click("Next month") }
-  var later = copy world
-  while later.market.now < 60 * 24 { later.advance(policy.old_habit) }
-  hires = hires_by_march()
+  (later, hires) = (world_on(60), hires_by_march())
   gifted = listed_in_march().filter(it => later.crowd.reveal_talent(it) >= 420)
   left = gifted.count(it => later.market.people[it].departure is not none)
   expect tab.texts(css("#talent .finding")) == [
