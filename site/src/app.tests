@@ -1,4 +1,5 @@
 import test_tabs { css, open_tab, wait }
+import ./views/steps { start_over }
 
 with test_tabs
 
@@ -50,8 +51,7 @@ test "a fresh start is saved too, and the other tabs start over with it" {
   first.click("Next month")
   second = open_tab("/")
   expect second.texts(css(".date")) == ["February 1"]
-  second.click("Start over")
-  second.click("Restart the year")
+  start_over(second)
   expect first.texts(css(".date")) == ["January 1"]
   first.reload()
   expect first.texts(css(".date")) == ["January 1"]

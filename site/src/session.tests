@@ -1,13 +1,13 @@
 import test_tabs { BrowserTab, css, open_tab, wait }
 import ./console/preset { Preset }
-import ./views/steps { finish_year, is_fitted, set_careful, set_tailored, tiles }
+import ./views/steps { finish_year, is_fitted, play_months, set_careful, set_tailored, tiles }
 
 with test_tabs
 
 test "a tab that was left open doesn't wipe out the months played in another" {
   (forgotten, played) = (open_tab("/"), open_tab("/"))
   played.click("Open door")
-  for _ in 0..2 { played.click("Next month") }
+  play_months(played, 2)
   played.close()
 
   forgotten.type("Inbox limit", "3")
@@ -99,7 +99,7 @@ test "settings fitted to the job in July reach the other tabs, the log and the n
   set_time_limit(180s)
   (tab, following) = (open_tab("/"), open_tab("/"))
   set_careful(tab)
-  for _ in 0..6 { tab.click("Next month") }
+  play_months(tab, 6)
   set_tailored(tab)
   finish_year(tab)
   for it in [tab, following, open_tab("/")] {

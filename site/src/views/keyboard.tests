@@ -1,12 +1,13 @@
 import test_tabs { BrowserTab, css, open_tab, role, wait }
 import ../simulation/fixtures { market_on }
 import ./expected { figures }
+import ./steps { play_months }
 
 with test_tabs
 
 test "a month's figure can be read from its chart with the keyboard" {
   tab = open_tab("/")
-  for _ in 0..2 { tab.click("Next month") }
+  play_months(tab, 2)
   tab.click("Months")
   tab.press_in(css("#chart-filled .plot"), "right")
   tab.press("right")

@@ -2,6 +2,7 @@ import test_tabs { BrowserTab, css, open_tab, wait }
 import ../market/market { Market }
 import ../simulation/fixtures { market_on }
 import ./expected { figures, tips }
+import ./steps { finish_year, play_months }
 
 with test_tabs
 
@@ -10,7 +11,7 @@ test "each chart has each month's own figure beside the old habit's" {
   tab.click("Months")
   expect tab.count(css(".column i")) == 0 and tab.has_text(css(".changes"), "None yet")
   tab.type("People in a wave", "3")
-  for _ in 0..2 { tab.click("Next month") }
+  play_months(tab, 2)
 
   (yours, habit) = (market_on(60, policy.Policy { wave_size: 3 }), market_on(60))
   for at, name in ["filled", "unpaid", "concentration", "departures"] {
@@ -40,7 +41,7 @@ test "the log and the shading say when the policy changed" {
   tab = open_tab("/")
   tab.click("Months")
   tab.click("Invite everyone")
-  for _ in 0..2 { tab.click("Next month") }
+  play_months(tab, 2)
   tab.click("Patient waves")
   tab.type("Seats for newcomers", "20")
   expect tab.texts(css("#chart-unpaid .marked")) == ["Jan", "Mar"]
@@ -56,8 +57,7 @@ test "a month's tip for departures gives the lead's two reasons, and the old hab
   set_time_limit(120s)
   tab = open_tab("/")
   tab.click("Months")
-  for _ in 0..12 { tab.click("Next month") }
-  tab.click("Look around")
+  finish_year(tab)
   expect tip(tab, "departures", 12) == "December: 56 (7 worn out, 49 gave up waiting), old habit 56"
   expect tab.count(css("#chart-departures :is(.worn_out, .overlooked)")) == 0
 }
@@ -78,7 +78,7 @@ test "a month that's under way looks unfinished in every chart, until it's over"
   tab = open_tab("/")
   tab.click("Months")
   tab.click("Open door")
-  for _ in 0..3 { tab.click("Next month") }
+  play_months(tab, 3)
   tab.click("Play")
   wait(1700ms)
   tab.click("Pause")

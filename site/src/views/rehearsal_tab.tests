@@ -1,7 +1,7 @@
 import test_tabs { BrowserTab, css, open_tab, role, wait }
 import ../simulation/fixtures { careful, market_on }
 import ./expected { figures, tips }
-import ./steps { is_fitted, set_careful, set_tailored, top_up }
+import ./steps { is_fitted, set_careful, set_tailored, start_over, top_up }
 
 with test_tabs
 
@@ -46,9 +46,7 @@ test "another market is rehearsed afresh" {
   tab.click("How many is enough?")
   wait(315ms)
   expect tab.count(css(".column i")) == lines
-  tab.click("Start over")
-  tab.type("Market number", "2")
-  tab.click("Restart the year")
+  start_over(tab, 2)
   wait(315ms)
   year = figures(market_on(360, Policy { wave_size: 1 }, seed: 2), 0, 360)
   expect tab.attribute(css("#chart-filled .column:nth-child(1 of .column)"), "aria-label")

@@ -1,6 +1,7 @@
 import test_tabs { css, open_tab }
 import ../simulation/fixtures { market_on }
 import ./expected { figures }
+import ./steps { play_months }
 
 with test_tabs
 
@@ -9,8 +10,7 @@ test "the figures are last December's at first, and then the year's so far" {
   expect tab.is_visible("Last December, before you took over")
   expect tab.texts(css(".tile .value")) == figures(market_on(0), -30, 0)
 
-  tab.click("Next month")
-  tab.click("Next month")
+  play_months(tab, 2)
   expect tab.is_visible("Your year so far")
   expect tab.texts(css(".tile .value")) == figures(market_on(60), 0, 60)
 }
@@ -26,6 +26,6 @@ test "the first figure for departures is December's alone, and their goal is alw
   expect not tab.has_text(tile, "December")
   expect tab.texts(goal) == ["Within goal: 25 or less for the whole year"]
 
-  for _ in 0..5 { tab.click("Next month") }
+  play_months(tab, 5)
   expect tab.texts(goal) == ["Off goal: 25 or less for the whole year"]
 }

@@ -1,6 +1,7 @@
 import test_tabs { css, open_tab, wait }
 import ../simulation/fixtures { market_on }
 import ./expected { figures }
+import ./steps { start_over }
 
 with test_tabs
 
@@ -8,9 +9,7 @@ test "starting over in another market closes the story of a job from the old one
   tab = open_tab("/")
   tab.click("Next month")
   tab.click(css("li:first-child > .job-row"))
-  tab.click("Start over")
-  tab.type("Market number", "42")
-  tab.click("Restart the year")
+  start_over(tab, 42)
   expect tab.is_visible("Latest jobs") and tab.texts(css(".date")) == ["January 1"]
   expect tab.texts(css(".tile .value")) == figures(market_on(0, seed: 42), -30, 0)
 }

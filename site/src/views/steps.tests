@@ -24,9 +24,10 @@ pub fn set_tailored(tab: BrowserTab) {
   for switch in [skip_wait, ignore_limit] { tab.click(switch) }
 }
 
-pub fn start_over(tab: BrowserTab, market_number: Int) {
+// With no number, she keeps the one that's offered.
+pub fn start_over(tab: BrowserTab, market_number: Int? = none) {
   tab.click("Start over")
-  tab.type("Market number", "{market_number}")
+  if market_number is some(number) { tab.type("Market number", "{number}") }
   tab.click("Restart the year")
 }
 
@@ -37,9 +38,17 @@ pub fn play_hours(tab: BrowserTab, hours: Int) {
   tab.click("Pause")
 }
 
+pub fn play_months(tab: BrowserTab, months: Int) {
+  for _ in 0..months { tab.click("Next month") }
+}
+
+pub fn play_to_report(tab: BrowserTab) {
+  while not tab.is_disabled("Next month") { tab.click("Next month") }
+}
+
 // Plays to the year's end, and closes the report.
 pub fn finish_year(tab: BrowserTab) {
-  while not tab.is_disabled("Next month") { tab.click("Next month") }
+  play_to_report(tab)
   tab.click("Look around")
 }
 

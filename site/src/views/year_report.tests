@@ -2,6 +2,7 @@ import test_tabs { BrowserTab, css, open_tab, wait }
 import ../simulation/fixtures { market_on }
 import ./expected { early_winners, figures }
 import ../console/policy
+import ./steps { play_months, play_to_report, start_over }
 
 with test_tabs
 
@@ -9,7 +10,7 @@ test "the year ends by itself with a report, and can be tried again with the sam
   set_time_limit(120s)
   tab = open_tab("/")
   tab.type("People in a wave", "12")
-  for _ in 0..11 { tab.click("Next month") }
+  play_months(tab, 11)
   tab.click("16×")
   tab.click("Play")
   wait(1m)
@@ -63,7 +64,7 @@ test "with an inbox limit of 1, the report doesn't advise a tighter one" {
   tab.type("Inbox limit", "1")
   tab.type("Proposals to aim for", "50")
   tab.type("Seats for newcomers", "0")
-  for _ in 0..12 { tab.click("Next month") }
+  play_to_report(tab)
 
   expect tab.texts(css(".report .score b")) == ["77.9%", "1.8 h", "42.0%", "55"]
   expect tab.texts(css(".report .detail"))[3] == "2 left worn out, and 53 gave up waiting."
@@ -79,13 +80,11 @@ test "with an inbox limit of 1, the report doesn't advise a tighter one" {
 test "with the most waves and the largest, only a looser inbox limit can fill more jobs" {
   set_time_limit(120s)
   tab = open_tab("/")
-  tab.click("Start over")
-  tab.type("Market number", "4")
-  tab.click("Restart the year")
+  start_over(tab, 4)
   tab.type("People in a wave", "12")
   tab.type("Waves, at most", "4")
   tab.type("Inbox limit", "1")
-  for _ in 0..12 { tab.click("Next month") }
+  play_to_report(tab)
 
   expect tab.texts(css(".report .score b")) == ["87.8%", "5.5 h", "22.8%", "53"]
   expect tab.texts(css(".report .detail"))[3] == "53 left worn out, and 0 gave up waiting."
@@ -100,7 +99,7 @@ test "with the most waves and the largest, only a looser inbox limit can fill mo
 test "with one wave, the report doesn't advise a longer wait or fewer waves" {
   set_time_limit(120s)
   tab = open_tab("/")
-  for _ in 0..12 { tab.click("Next month") }
+  play_to_report(tab)
 
   expect tab.texts(css(".report .score b"))[1..3] == ["3.9 h", "45.0%"]
   expect advice_shown(tab)[1..3] == [
@@ -112,7 +111,7 @@ test "with one wave, the report doesn't advise a longer wait or fewer waves" {
 test "the advice starts from the policy in force at the year's end" {
   set_time_limit(120s)
   tab = open_tab("/")
-  for _ in 0..11 { tab.click("Next month") }
+  play_months(tab, 11)
   tab.type("Inbox limit", "1")
   tab.click("Next month")
   expect advice_shown(tab)[2] == "To spread the work, try more seats for newcomers or larger waves."

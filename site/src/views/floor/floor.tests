@@ -1,12 +1,13 @@
 import test_tabs { css, open_tab }
 import ../../simulation/fixtures { market_on }
 import ../expected { early_winners }
+import ../steps { play_months }
 
 with test_tabs
 
 test "the ring has a thread for each open invitation, and a seat for each person" {
   tab = open_tab("/")
-  for _ in 0..3 { tab.click("Next month") }
+  play_months(tab, 3)
   market = market_on(90)
   invitations = market.jobs.flat_map(job => job.invitations)
   waiting = invitations.filter(it => it.status == :waiting)

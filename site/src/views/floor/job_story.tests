@@ -1,7 +1,8 @@
-import test_tabs { css, open_tab, wait }
+import test_tabs { css, open_tab }
 import ../../console/policy { Policy }
 import ../../console/preset { Preset }
 import ../../simulation/fixtures { market_on }
+import ../steps { play_hours }
 
 with test_tabs
 
@@ -77,9 +78,7 @@ test "a story gives the days allowed and what its wave was sized for" {
   tab = open_tab("/")
   tab.type("Rush jobs", "150")
   tab.type("Long proposals", "50")
-  tab.click("Start the year")
-  wait(6500ms)
-  tab.click("Pause")
+  play_hours(tab, 96)
   id = market_on(4, chosen).jobs.find_last_where(
     job => job.brief.deadline - job.brief.posted_at == 24 * days
       and job.brief.proposal_hours == hours

@@ -1,5 +1,7 @@
-import test_tabs { BrowserTab, css, open_tab, wait }
-import ../steps { finish_year, ignore_limit, set_tailored, skip_wait, tiles }
+import test_tabs { BrowserTab, css, open_tab }
+import ../steps {
+  finish_year, ignore_limit, play_hours, set_tailored, skip_wait, start_over, tiles,
+}
 
 with test_tabs
 
@@ -43,9 +45,7 @@ test "a first visit shows last December, and the year starts from nothing" {
   expect lost_jobs(tab)[..2]
     == ["Grant bid, December 29, None chosen", "Data cleanup, December 29, None chosen"]
 
-  tab.click("Start the year")
-  wait(500ms)
-  tab.click("Pause")
+  play_hours(tab, 6)
   expect tab.has_text(css(".tab-intro"), "so far this year")
   expect rows(tab)[0].starts_with("All jobs | 1 | 100.0% |")
   expect rows(tab)[1] == "2 days allowed | 0 | – | – | – | 0 | 0 | 0"
@@ -167,7 +167,6 @@ test "a story outlasts its row as another tab moves on, and closes if that start
   expect reader.is_focused(css("#lost-jobs"))
 
   reader.click(first_lost)
-  mover.click("Start over")
-  mover.click("Restart the year")
+  start_over(mover)
   expect reader.count(css(".story")) == 0 and lost_jobs(reader)[0].starts_with("Grant bid")
 }

@@ -1,6 +1,6 @@
 import test_tabs { BrowserTab, css, open_tab, wait }
 import ../../simulation/fixtures { market_on, world_on }
-import ../steps { finish_year, start_over }
+import ../steps { finish_year, play_months, start_over }
 
 with test_tabs
 
@@ -21,7 +21,7 @@ fn listed_in_march() -> List<Int> {
 
 test "the bars and the sentence under them show how the work is spread" {
   tab = open_tab("/")
-  for _ in 0..2 { tab.click("Next month") }
+  play_months(tab, 2)
   tab.click("Freelancers")
 
   won = hires_by_march()
@@ -41,7 +41,7 @@ test "the bars and the sentence under them show how the work is spread" {
 
 test "a freelancer's row holds what was observed of them" {
   tab = open_tab("/")
-  for _ in 0..2 { tab.click("Next month") }
+  play_months(tab, 2)
   tab.click("Freelancers")
 
   (market, hires) = (market_on(60), hires_by_march())
@@ -82,7 +82,7 @@ test "talent shows only when it's revealed, and looking changes nothing" {
   style = tab.attribute(point, "style") else ""
   expect style.contains("left: {along}%;") and style.contains("bottom: 0%;")
 
-  for _ in 0..2 { tab.click("Next month") }
+  play_months(tab, 2)
   (later, hires) = (world_on(60), hires_by_march())
   gifted = listed_in_march().filter(it => later.crowd.reveal_talent(it) >= 420)
   left = gifted.count(it => later.market.people[it].departure is not none)
