@@ -57,22 +57,6 @@ test "a fresh start is saved too, and the other tabs start over with it" {
   expect first.texts(css(".date")) == ["January 1"]
 }
 
-test "a save that's damaged gives a new year" {
-  tab = open_tab("/")
-  tab.store(
-    :local,
-    "offers.diary",
-    each(
-      "nonsense",
-      `{"seed":0,"now":720}`,
-      `{"seed":1,"now":-720}`,
-      `{"seed":1,"now":720,"changes":[{"at":0,"policy":{"wave_size":99}}]}`,
-    ),
-  )
-  tab.reload()
-  expect tab.texts(css(".date")) == ["January 1"]
-}
-
 test "the year goes on when nothing can be saved" {
   tab = open_tab("/")
   tab.set_storage_full(true)

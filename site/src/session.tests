@@ -1,6 +1,8 @@
 import test_tabs { BrowserTab, css, open_tab, wait }
 import ./console/preset { Preset }
+import ./views/saves { open_raw_save, open_save, saved_text, store_raw_save }
 import ./views/steps { finish_year, is_fitted, play_months, set_careful, set_tailored, tiles }
+import ./year { Change }
 
 with test_tabs
 
@@ -48,7 +50,7 @@ test "any two moves, one in each of two tabs, make the year that they would in o
       make(later, second)
       for move in [earlier, later] { make(move, alone) }
       expect year_in(first) == year_in(alone) and year_in(second) == year_in(alone)
-      expect first.stored(:local, "offers.diary") == alone.stored(:local, "offers.diary")
+      expect saved_text(first) == saved_text(alone)
     }
   }
 }
@@ -74,10 +76,35 @@ test "a job's story stays open as another tab moves on, and closes if that start
   expect reader.is_visible("Latest jobs") and year_in(reader) == year_in(mover)
 }
 
+test "a save that's damaged gives a new year" {
+  tab = open_raw_save(
+    each(
+      "nonsense",
+      `{"seed":0,"now":720}`,
+      `{"seed":1,"now":-720}`,
+      `{"seed":1,"now":720,"changes":[{"at":0,"policy":{"wave_size":99}}]}`,
+    )
+  )
+  expect tab.texts(css(".date")) == ["January 1"]
+}
+
+test "whatever a save leaves out is as in a new year" {
+  change = Change { at: 0, policy: Policy { waves: 4 } }
+  (text, whole) = each(
+    (`{"now":720}`, Diary { now: 720 }),
+    (
+      `{"now":720,"changes":[{"at":0,"policy":{"waves":4}}]}`,
+      Diary { changes: [change], now: 720 },
+    ),
+  )
+  shown = year_in(open_raw_save(text))
+  expect shown[0] == "February 1" and shown == year_in(open_save(whole))
+}
+
 test "a save that's damaged from outside doesn't take the year off the screen" {
   tab = open_tab("/")
   tab.click("Next month")
-  tab.store(:local, "offers.diary", "nonsense")
+  store_raw_save(tab, "nonsense")
   tab.click("Next month")
   tab.reload()
   expect tab.texts(css(".date")) == ["March 1"]
@@ -126,13 +153,7 @@ test "a policy that was saved before the settings for the job has them all off" 
   set_time_limit(120s)
   careful = `"sizing":"learned","wave_size":7,"aim":125,"waves":4,"hours_between_waves":24,`
     + `"newcomer_share":20,"inbox_limit":1,"reply_weight":20`
-  tab = open_tab("/")
-  tab.store(
-    :local,
-    "offers.diary",
-    `{"seed":1,"changes":[{"at":0,"policy":{` + careful + `}}],"now":8640}`,
-  )
-  tab.reload()
+  tab = open_raw_save(`{"seed":1,"changes":[{"at":0,"policy":{` + careful + `}}],"now":8640}`)
   expect tiles(tab) == "90.2%, 3.2 h, 28.6%, 16"
   expect tab.texts(css(".slider b"))[1..3] == ["100%", "100%"]
   expect tab.count(css(".switch input")) == 3 and tab.count(css(".switch :checked")) == 0

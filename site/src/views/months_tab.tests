@@ -1,7 +1,9 @@
 import test_tabs { BrowserTab, css, open_tab, wait }
 import ../market/market { Market }
 import ../simulation/fixtures { market_on }
+import ../year { Diary }
 import ./expected { figures, tips }
+import ./saves { store_save }
 import ./steps { finish_year, play_months }
 
 with test_tabs
@@ -102,7 +104,7 @@ test "a month is unfinished from its first step to its last, and none is at the 
   (hour, name) = each((0, ""), (6, "January"), (714, "January"), (8634, "December"), (8640, ""))
   tab = open_tab("/")
   tab.click("Months")
-  tab.store(:local, "offers.diary", "\{\"now\":{hour}}")
+  store_save(tab, Diary { now: hour })
   count = if name == "" { 0 } else { 4 }
   expect tab.count(css(".column i")) > 0 or hour == 0
   expect tab.count(css(".unfinished")) == count and tab.count(css(`[data-tip*="so far"]`)) == count

@@ -2,6 +2,7 @@
 import math
 import random
 import test_tabs { BrowserTab, css, open_tab, wait }
+import ./saves { saved_text }
 import ./steps { finish_year, open_phone, slide, tiles }
 
 with test_tabs
@@ -58,9 +59,7 @@ test "a sideways drag sets a slider as it goes, and so does a tap" {
 }
 
 // What's saved, and what every control shows.
-fn policy_of(tab: BrowserTab) -> (Text?, Text) {
-  (tab.stored(:local, "offers.diary"), tab.screen())
-}
+fn policy_of(tab: BrowserTab) -> (Text?, Text) { (saved_text(tab), tab.screen()) }
 
 // Each control of the policy that's in use.
 fn controls(tab: BrowserTab, within: Str) -> List<Text> {

@@ -1,7 +1,9 @@
 import test_tabs { BrowserTab, css, open_tab, wait }
 import ../simulation/fixtures { market_on }
+import ../year { Diary }
 import ./expected { early_winners, figures }
 import ../console/policy
+import ./saves { open_save }
 import ./steps { play_months, play_to_report, start_over }
 
 with test_tabs
@@ -45,9 +47,7 @@ test "the year ends by itself with a report, and can be tried again with the sam
 test "the report leads on to the next market, and the last market to the first" {
   set_time_limit(120s)
   (seed, next) = each((1, 2), (9999, 1))
-  tab = open_tab("/")
-  tab.store(:local, "offers.diary", "\{\"seed\":{seed},\"now\":8640}")
-  tab.reload()
+  tab = open_save(Diary { seed, now: 8640 })
   tab.click("Next market")
   expect tab.texts(css(".tile .value")) == figures(market_on(0, seed: next), -30, 0)
 }

@@ -1,5 +1,7 @@
 import test_tabs { css, open_tab }
 import ../../simulation/fixtures { market_on }
+import ../../year { Diary }
+import ../saves { open_save }
 
 with test_tabs
 
@@ -40,9 +42,7 @@ test "an open job shows its count of proposals, and a click on it tells its stor
 }
 
 test "on a busy day, no job is hidden under another" {
-  tab = open_tab("/")
-  tab.store(:local, "offers.diary", `{"seed":1,"now":1710}`)
-  tab.reload()
+  tab = open_save(Diary { now: 1710 })
   places = List.filled_by(
     tab.count(css(".job-row")),
     at => tab.attribute(css(".job:nth-child({at + 1} of .job)"), "transform"),

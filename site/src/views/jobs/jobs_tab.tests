@@ -1,4 +1,5 @@
 import test_tabs { BrowserTab, css, open_tab }
+import ../saves { open_raw_save }
 import ../steps {
   finish_year, ignore_limit, play_hours, set_tailored, skip_wait, start_over, tiles,
 }
@@ -28,9 +29,7 @@ fn read_story(tab: BrowserTab, place: Int) -> List<Text> {
 
 // What the page saved, at the year's end, before any setting depended on the job.
 fn open_old_save() -> BrowserTab {
-  tab = open_tab("/")
-  tab.store(:local, "offers.diary", `{"seed":1,"changes":[],"now":8640}`)
-  tab.reload()
+  tab = open_raw_save(`{"seed":1,"changes":[],"now":8640}`)
   tab.click("Look around")
   tab.click("Jobs")
   tab

@@ -1,5 +1,8 @@
 import test_tabs { BrowserTab, css, open_tab, wait }
+import ../../console/policy { Policy }
 import ../../simulation/fixtures { market_on, world_on }
+import ../../year { Change, Diary }
+import ../saves { open_save }
 import ../steps { finish_year, play_months, start_over }
 
 with test_tabs
@@ -115,14 +118,8 @@ test "a search for what any cell shows finds that cell's row" {
 
 test "a very low rating is drawn at its own place on the axis" {
   set_time_limit(120s)
-  tab = open_tab("/")
-  chosen = `{"wave_size":2,"waves":4,"reply_weight":100,"newcomer_share":50,"inbox_limit":1}`
-  tab.store(
-    :local,
-    "offers.diary",
-    `{"seed":3516,"now":8634,"changes":[{"at":0,"policy":` + chosen + "}]}",
-  )
-  tab.reload()
+  policy = Policy { wave_size: 2, waves: 4, reply_weight: 100, newcomer_share: 50, inbox_limit: 1 }
+  tab = open_save(Diary { seed: 3516, changes: [Change { at: 0, policy }], now: 8634 })
   tab.click("Freelancers")
   expect tab.texts(css("#talent .stars")) == ["2 ★", "3 ★", "4 ★", "5 ★"]
   expect tab.attribute(css(".point[data-tip*=' 2.27 stars']"), "style")?.contains("left: 9%;")
