@@ -1,7 +1,8 @@
 import test_tabs { BrowserTab, css, open_tab, wait }
 import ./console/preset { Preset }
+import ./views/reading { tiles }
 import ./views/saves { open_raw_save, open_save, saved_text, store_raw_save }
-import ./views/steps { finish_year, is_fitted, play_months, set_careful, set_tailored, tiles }
+import ./views/steps { finish_year, is_fitted, play_months, set_careful, set_tailored }
 import ./year { Change }
 
 with test_tabs

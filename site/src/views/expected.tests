@@ -26,7 +26,7 @@ pub fn figures(market: Market, from: Int, to: Int) -> List<Text> {
 }
 
 // The same, as a chart's tip gives them.
-pub fn tips(market: Market, from: Int, to: Int) -> List<Text> {
+pub fn figures_with_reasons(market: Market, from: Int, to: Int) -> List<Text> {
   left = market.people.filter_map(it => it.departure).filter(it => from * 24 <= it.at < to * 24)
   worn_out = left.count(it => it.reason == :worn_out)
   var all = figures(market, from, to)

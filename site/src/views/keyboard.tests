@@ -1,6 +1,7 @@
-import test_tabs { BrowserTab, css, open_tab, role, wait }
+import test_tabs { BrowserTab, css, open_tab, wait }
 import ../simulation/fixtures { market_on }
 import ./expected { figures }
+import ./reading { shown_tips }
 import ./steps { play_months }
 
 with test_tabs
@@ -13,7 +14,7 @@ test "a month's figure can be read from its chart with the keyboard" {
   tab.press("right")
   wait(1s)
   filled = figures(market_on(60), 30, 60)[0]
-  expect tab.texts(role(:tooltip)) == ["February: {filled}, old habit {filled}"]
+  expect shown_tips(tab) == ["February: {filled}, old habit {filled}"]
 }
 
 test "Who gets the work is one stop for Tab, and the arrows go along its bars from the left" {
@@ -25,11 +26,11 @@ test "Who gets the work is one stop for Tab, and the arrows go along its bars fr
   expect tab.is_focused(css("#spread .plot"))
   for tip in ["Esi Ferrari: 15", "Uma Bakker: 15", "Wen Sato: 13"] {
     tab.press("right")
-    expect tab.texts(role(:tooltip)) == [tip] and tab.name_of(css(":focus")) == tip
+    expect shown_tips(tab) == [tip] and tab.name_of(css(":focus")) == tip
   }
 
   tab.press("tab")
-  expect tab.is_focused("Reveal hidden talent") and tab.texts(role(:tooltip)) == []
+  expect tab.is_focused("Reveal hidden talent") and shown_tips(tab) == []
 }
 
 // A job's tip is in its story too.

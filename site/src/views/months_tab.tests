@@ -2,7 +2,8 @@ import test_tabs { BrowserTab, css, open_tab, wait }
 import ../market/market { Market }
 import ../simulation/fixtures { market_on }
 import ../year { Diary }
-import ./expected { figures, tips }
+import ./expected { figures, figures_with_reasons }
+import ./reading { charts, column_words }
 import ./saves { store_save }
 import ./steps { finish_year, play_months }
 
@@ -16,10 +17,10 @@ test "each chart has each month's own figure beside the old habit's" {
   play_months(tab, 2)
 
   (yours, habit) = (market_on(60, policy.Policy { wave_size: 3 }), market_on(60))
-  for at, name in ["filled", "unpaid", "concentration", "departures"] {
+  for at, name in charts {
     from = if name == "departures" { 0 } else { 30 }
-    expect tab.attribute(css("#chart-{name} .column:nth-child(2 of .column)"), "aria-label")
-      == "February: {tips(yours, from, 60)[at]}, old habit {figures(habit, from, 60)[at]}"
+    own = figures_with_reasons(yours, from, 60)[at]
+    expect column_words(tab, name, 2) == "February: {own}, old habit {figures(habit, from, 60)[at]}"
   }
 
   // The axis runs from 60% at a height of 100 to 100% at 0.
@@ -60,14 +61,9 @@ test "a month's tip for departures gives the lead's two reasons, and the old hab
   tab = open_tab("/")
   tab.click("Months")
   finish_year(tab)
-  expect tip(tab, "departures", 12) == "December: 56 (7 worn out, 49 gave up waiting), old habit 56"
+  expect column_words(tab, "departures", 12)
+    == "December: 56 (7 worn out, 49 gave up waiting), old habit 56"
   expect tab.count(css("#chart-departures :is(.worn_out, .overlooked)")) == 0
-}
-
-// January is month 1.
-fn tip(tab: BrowserTab, chart: Str, month: Int) -> Text {
-  tab.attribute(css("#chart-{chart} .column:nth-child({month} of .column)"), "data-tip")
-    else panic("each column has a tip")
 }
 
 fn point_count(tab: BrowserTab, line: Str) -> Int {
@@ -85,8 +81,8 @@ test "a month that's under way looks unfinished in every chart, until it's over"
   wait(1700ms)
   tab.click("Pause")
   expect tab.texts(css(".date")) == ["April 2"] and tab.is_visible("Unfinished month")
-  expect tip(tab, "filled", 3).starts_with("March: 95.1%, ")
-  expect tip(tab, "filled", 4).starts_with("April so far: 100.0%, ")
+  expect column_words(tab, "filled", 3).starts_with("March: 95.1%, ")
+  expect column_words(tab, "filled", 4).starts_with("April so far: 100.0%, ")
   expect tab.texts(css(".unfinished")) == ["Apr", "Apr", "Apr", "Apr"]
   expect tab.count(css(`[data-tip^="April so far: "]`)) == 4
   for line in [".yours", ".habit"] {
@@ -94,7 +90,8 @@ test "a month that's under way looks unfinished in every chart, until it's over"
   }
 
   tab.click("Next month")
-  expect tip(tab, "filled", 4).starts_with("April: 96.7%, ") and tip(tab, "filled", 5) == "May: –"
+  expect column_words(tab, "filled", 4).starts_with("April: 96.7%, ")
+    and column_words(tab, "filled", 5) == "May: –"
   expect tab.count(css(".column i")) == 4 * 4 * 2 and point_count(tab, ".yours") == 4
   expect tab.count(css(".unfinished, .faint")) == 0
 }

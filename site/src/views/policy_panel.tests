@@ -1,7 +1,8 @@
 import test_tabs { css, open_tab }
 import ../simulation/fixtures { market_on }
 import ./expected { figures }
-import ./steps { finish_year, ignore_limit, set_careful, skip_wait, tiles, top_up }
+import ./reading { tiles }
+import ./steps { finish_year, ignore_limit, set_careful, skip_wait, top_up }
 
 with test_tabs
 

@@ -1,6 +1,7 @@
-import test_tabs { BrowserTab, css, open_tab, role, wait }
+import test_tabs { BrowserTab, css, open_tab, wait }
 import ../simulation/fixtures { careful, market_on }
-import ./expected { figures, tips }
+import ./expected { figures, figures_with_reasons }
+import ./reading { charts, column_words, shown_tips }
 import ./steps { is_fitted, set_careful, set_tailored, start_over, top_up }
 
 with test_tabs
@@ -24,11 +25,8 @@ test "each dot is what that size would really give, even if the policy changes m
   tab.click("Pause")
   expect tab.count(css(".column i")) == lines * 12
 
-  year = tips(market_on(360, Policy { wave_size: 2, waves: 3 }), 0, 360)
-  for at, chart in ["filled", "unpaid", "concentration", "departures"] {
-    dot = css("#chart-{chart} .column:nth-child(2 of .column)")
-    expect tab.attribute(dot, "aria-label") == "At 2: {year[at]}"
-  }
+  year = figures_with_reasons(market_on(360, Policy { wave_size: 2, waves: 3 }), 0, 360)
+  for at, chart in charts { expect column_words(tab, chart, 2) == "At 2: {year[at]}" }
 
   // Only the goal for unpaid effort is met.
   expect tab.texts(css(".choices button"))[1] == "2 1 of 4"
@@ -49,8 +47,7 @@ test "another market is rehearsed afresh" {
   start_over(tab, 2)
   wait(315ms)
   year = figures(market_on(360, Policy { wave_size: 1 }, seed: 2), 0, 360)
-  expect tab.attribute(css("#chart-filled .column:nth-child(1 of .column)"), "aria-label")
-    == "At 1: {year[0]}"
+  expect column_words(tab, "filled", 1) == "At 1: {year[0]}"
 }
 
 test "departures are drawn by reason too, and on a phone the keyboard reads all three numbers" {
@@ -68,7 +65,7 @@ test "departures are drawn by reason too, and on a phone the keyboard reads all 
   for _ in 0..12 {
     tab.press("right")
     wait(1s)
-    read_out.append(tab.texts(role(:tooltip)))
+    read_out.append(shown_tips(tab))
   }
 
   expect [read_out[0], read_out[6], read_out[11]] == [
@@ -99,10 +96,8 @@ test "a rehearsal keeps the settings that fit the job, and so does pressing a si
     (4, "1", ["90.3%", "3.0 h", "30.3%", "13"]),
     (12, "3", ["93.8%", "5.1 h", "23.1%", "40"]),
   ] {
-    for at, chart in ["filled", "unpaid", "concentration", "departures"] {
-      dot = css("#chart-{chart} .column:nth-child({place} of .column)")
-      tip = tab.attribute(dot, "aria-label") else panic("it has no tip")
-      expect tip.cut_text(" (").0 == "At {aim}: {year[at]}"
+    for at, chart in charts {
+      expect column_words(tab, chart, place).cut_text(" (").0 == "At {aim}: {year[at]}"
     }
 
     tab.click(css(".choices button:nth-child({place})"))
@@ -118,12 +113,9 @@ test "a rehearsal keeps topping up, and so does pressing a size" {
   tab.click("How many is enough?")
   wait(1s)
   chosen = Policy { ..careful, aim: 200 }
-  year = tips(market_on(360, Policy { ..chosen, tops_up: true }), 0, 360)
-  expect year != tips(market_on(360, chosen), 0, 360)
-  for at, chart in ["filled", "unpaid", "concentration", "departures"] {
-    dot = css("#chart-{chart} .column:nth-child(8 of .column)")
-    expect tab.attribute(dot, "aria-label") == "At 2: {year[at]}"
-  }
+  year = figures_with_reasons(market_on(360, Policy { ..chosen, tops_up: true }), 0, 360)
+  expect year != figures_with_reasons(market_on(360, chosen), 0, 360)
+  for at, chart in charts { expect column_words(tab, chart, 8) == "At 2: {year[at]}" }
 
   tab.click(css(".choices button:nth-child(8)"))
   expect tab.texts(css(".slider b"))[0] == "2" and tab.is_checked(top_up)

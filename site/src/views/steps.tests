@@ -1,5 +1,5 @@
 // What the lead does at the page, in several tests.
-import test_tabs { BrowserTab, css, open_blank_tab, wait }
+import test_tabs { BrowserTab, open_blank_tab, wait }
 
 pub const skip_wait = "Skip the wait when nobody's left"
 pub const ignore_limit = "Two-skill jobs ignore the inbox limit"
@@ -59,8 +59,6 @@ pub fn is_fitted(tab: BrowserTab) -> Bool {
     and tab.is_checked(skip_wait)
     and tab.is_checked(ignore_limit)
 }
-
-pub fn tiles(tab: BrowserTab) -> Text { tab.texts(css(".tile .value")).join(", ") }
 
 pub fn open_phone() -> BrowserTab {
   tab = open_blank_tab()

@@ -2,8 +2,9 @@
 import math
 import random
 import test_tabs { BrowserTab, css, open_tab, wait }
+import ./reading { tiles }
 import ./saves { saved_text }
-import ./steps { finish_year, open_phone, slide, tiles }
+import ./steps { finish_year, open_phone, slide }
 
 with test_tabs
 

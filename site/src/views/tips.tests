@@ -1,13 +1,8 @@
 import test_tabs { BrowserTab, css, open_tab, role, wait }
+import ./reading { column, shown_tips }
 import ./steps { open_phone, slide }
 
 with test_tabs
-
-fn column(chart: Str, place: Int) -> Text {
-  css("#chart-{chart} .column:nth-child({place} of .column)")
-}
-
-fn tip(tab: BrowserTab) -> List<Text> { tab.texts(role(:tooltip)) }
 
 // At 4×, a day takes 400 ms.
 fn play_february(tab: BrowserTab) {
@@ -16,10 +11,10 @@ fn play_february(tab: BrowserTab) {
 
 fn expect_february_to_finish(tab: BrowserTab) {
   wait(1s)
-  expect tip(tab).size == 1 and tip(tab)[0].starts_with("February so far: ")
+  expect shown_tips(tab).size == 1 and shown_tips(tab)[0].starts_with("February so far: ")
   wait(12700ms)
   expect tab.texts(css(".date")) == ["March 5"]
-  expect tip(tab) == ["February: 86.6%, old habit 86.6%"]
+  expect shown_tips(tab) == ["February: 86.6%, old habit 86.6%"]
 }
 
 test "a month's open tip keeps up with the clock" {
@@ -42,9 +37,9 @@ test "an open tip gets its rehearsed year's result" {
   tab.click("How many is enough?")
   tab.hover(column("filled", 12))
   wait(320ms)
-  expect tip(tab) == ["At 12: –"]
+  expect shown_tips(tab) == ["At 12: –"]
   wait(1s)
-  expect tip(tab) == ["At 12: 92.4%"]
+  expect shown_tips(tab) == ["At 12: 92.4%"]
 }
 
 fn is_on_the_phone(tab: BrowserTab) -> Bool {
@@ -57,20 +52,20 @@ test "a tap opens a month's tip or a seat's, and a job still opens on the first 
   tab = open_phone()
   for button in ["Next month", "Months"] { tab.tap(button) }
   tab.tap(column("filled", 1))
-  expect tip(tab) == ["January: 88.5%, old habit 88.5%"]
+  expect shown_tips(tab) == ["January: 88.5%, old habit 88.5%"]
   tab.tap(column("departures", 1))
   wait(5s)
-  expect tip(tab) == ["January: 1 (0 worn out, 1 gave up waiting), old habit 1"]
+  expect shown_tips(tab) == ["January: 1 (0 worn out, 1 gave up waiting), old habit 1"]
   expect is_on_the_phone(tab)
 
   tab.tap("Floor")
-  expect tip(tab) == []
+  expect shown_tips(tab) == []
   tab.tap(css(".seat[data-tip^='Jun Mensah']"))
-  expect tip(tab)
+  expect shown_tips(tab)
     == ["Jun Mensah, Design. 2 open invitations, 1 of 2 slots in use, 3 hires in 30 days."]
   tab.tap(css(".job:nth-child(1 of .job)"))
   wait(1s)
-  expect tab.count(css(".story")) == 1 and tip(tab) == []
+  expect tab.count(css(".story")) == 1 and shown_tips(tab) == []
 }
 
 test "a tapped tip keeps up with the clock" {
@@ -108,7 +103,7 @@ test "a tap on any kind of mark opens its own tip, wholly on the screen" {
         }
       )
       tab.tap(mark)
-      expect tip(tab).map(it => some(it)) == [tab.attribute(mark, "data-tip")]
+      expect shown_tips(tab).map(it => some(it)) == [tab.attribute(mark, "data-tip")]
       expect is_on_the_phone(tab)
     }
   }
@@ -120,7 +115,7 @@ test "a tapped tip stays until she taps something else or scrolls, and a swipe o
   tab.tap("Months")
   for _ in 0..2 { tab.tap(column("filled", 1)) }
   wait(10s)
-  expect tip(tab) == ["January: –"]
+  expect shown_tips(tab) == ["January: –"]
   match each("words", "button", "swipe from it", "swipe from another") {
     "words" => tab.tap(css("#chart-filled h3"))
     "button" => {
@@ -134,7 +129,7 @@ test "a tapped tip stays until she taps something else or scrolls, and a swipe o
   }
 
   wait(1s)
-  expect tip(tab) == []
+  expect shown_tips(tab) == []
 }
 
 test "a tapped tip doesn't keep a tap from the button under it" {
@@ -144,7 +139,7 @@ test "a tapped tip doesn't keep a tap from the button under it" {
   expect over.overlaps(play)
   tab.finger_down("Start the year", over.x + over.width / 2.0 - play.x, 3.0)
   tab.finger_up()
-  expect tab.is_visible("Pause") and tip(tab) == []
+  expect tab.is_visible("Pause") and shown_tips(tab) == []
 }
 
 test "a tapped tip stays when the page above it grows, and the browser scrolls to keep her place" {
@@ -157,28 +152,28 @@ test "a tapped tip stays when the page above it grows, and the browser scrolls t
   open_tab("/").click("Next month")
   wait(1s)
   expect tab.bounding_box(css("h1")).y != top
-  expect tip(tab) == ["January: 1 (0 worn out, 1 gave up waiting), old habit 1"]
+  expect shown_tips(tab) == ["January: 1 (0 worn out, 1 gave up waiting), old habit 1"]
 }
 
 // One mark of each kind whose words change, and the tab that it's in.
 const changing: List<(Text, Text)> = [
-  ("Floor", ".seat[data-tip^='Jun Mensah']"),
-  ("Months", "#chart-departures .column:nth-child(3 of .column)"),
-  ("Freelancers", ".bar[data-tip^='Wen Sato']"),
-  ("Freelancers", ".point[data-tip^='Wen Sato']"),
-  ("How many is enough?", "#chart-unpaid .column:nth-child(7 of .column)"),
+  ("Floor", css(".seat[data-tip^='Jun Mensah']")),
+  ("Months", column("departures", 3)),
+  ("Freelancers", css(".bar[data-tip^='Wen Sato']")),
+  ("Freelancers", css(".point[data-tip^='Wen Sato']")),
+  ("How many is enough?", column("unpaid", 7)),
 ]
 
 type Way = pointer | keys | finger
 
 fn open_tip(tab: BrowserTab, mark: Str, way: Way) {
   match way {
-    :pointer => tab.hover(css(mark))
+    :pointer => tab.hover(mark)
     :keys => {
       tab.press("shift")
-      tab.focus(css(mark))
+      tab.focus(mark)
     }
-    :finger => tab.tap(css(mark))
+    :finger => tab.tap(mark)
   }
 
   wait(310ms)
@@ -209,15 +204,15 @@ test "however a tip was opened and the page moves on, it stays open and says wha
   tab.click(name)
   open_tip(tab, mark, way)
 
-  var said = Set.of(tip(tab))
+  var said = Set.of(shown_tips(tab))
   for change in Change.all {
     make(change, tab, other)
 
     // Another mark may have moved under the pointer.
     is_on_a_mark = way == :pointer and tab.count(css("[data-tip]:hover")) == 1
-    words = tab.attribute(css(if is_on_a_mark { "[data-tip]:hover" } else { mark }), "data-tip")
-    expect tip(tab).map(it => some(it)) == [words]
-    said.add(tip(tab)[0])
+    words = tab.attribute(if is_on_a_mark { css("[data-tip]:hover") } else { mark }, "data-tip")
+    expect shown_tips(tab).map(it => some(it)) == [words]
+    said.add(shown_tips(tab)[0])
   }
 
   expect said.size > 1
@@ -227,21 +222,21 @@ test "a tip stays open when the page moves the focus, because what had it has go
   set_time_limit(120s)
   tab = open_tab("/")
   tab.focus(css("li:first-child > .job-row"))
-  open_tip(tab, ".tile:first-child h3", :pointer)
+  open_tip(tab, css(".tile:first-child h3"), :pointer)
   tab.press("n")
   wait(1s)
   expect tab.is_focused(css("#jobs"))
-  expect tip(tab) == ["Jobs that ended in a hire. In the rest, the client left."]
+  expect shown_tips(tab) == ["Jobs that ended in a hire. In the rest, the client left."]
 }
 
 test "a tip closes when its mark goes" {
   tab = open_tab("/")
   tab.hover(css(".job:nth-child(1 of .job)"))
   wait(1s)
-  expect tip(tab).size == 1
-  words = tip(tab)[0]
+  expect shown_tips(tab).size == 1
+  words = shown_tips(tab)[0]
   open_tab("/").click("Next month")
-  expect not tip(tab).has(words)
+  expect not shown_tips(tab).has(words)
 }
 
 test "the pointer has to rest to open the first tip, and may then go on to the next or to the tip" {
@@ -249,30 +244,30 @@ test "the pointer has to rest to open the first tip, and may then go on to the n
   tab.click("Months")
   tab.hover(column("filled", 1))
   wait(250ms)
-  expect tip(tab) == []
+  expect shown_tips(tab) == []
   wait(100ms)
-  expect tip(tab) == ["January: –"]
+  expect shown_tips(tab) == ["January: –"]
   tab.hover(column("filled", 2))
-  expect tip(tab) == ["February: –"]
+  expect shown_tips(tab) == ["February: –"]
   tab.hover(role(:tooltip))
   wait(1s)
-  expect tip(tab) == ["February: –"]
+  expect shown_tips(tab) == ["February: –"]
   expect tab.count(css("[data-tip][aria-describedby]")) == 1
   expect tab.attribute(column("filled", 2), "aria-describedby") is not none
 
   tab.hover(css("h1"))
   wait(150ms)
-  expect tip(tab) == [] and tab.count(css("[data-tip][aria-describedby]")) == 0
+  expect shown_tips(tab) == [] and tab.count(css("[data-tip][aria-describedby]")) == 0
   tab.hover(column("filled", 3))
-  expect tip(tab) == ["March: –"]
+  expect shown_tips(tab) == ["March: –"]
 }
 
 test "Escape, a click, a scroll, a dialog or the focus moving on closes a tip for good" {
   set_time_limit(120s)
   tab = open_tab("/")
   tab.click("Months")
-  open_tip(tab, "#chart-filled .column:nth-child(1 of .column)", Way.all[each(0..Way.all.size)])
-  expect tip(tab) == ["January: –"]
+  open_tip(tab, column("filled", 1), Way.all[each(0..Way.all.size)])
+  expect shown_tips(tab) == ["January: –"]
   match each("escape", "click", "scroll", "?", "tab") {
     "click" => tab.click(column("filled", 1))
     "scroll" => tab.scroll_by(column("filled", 1), 0.0, 20.0)
@@ -280,5 +275,5 @@ test "Escape, a click, a scroll, a dialog or the focus moving on closes a tip fo
   }
 
   wait(1s)
-  expect tip(tab) == []
+  expect shown_tips(tab) == []
 }

@@ -2,7 +2,8 @@
 import test_tabs { BrowserTab, css, open_tab }
 import ../../console/policy { Policy }
 import ../../simulation/fixtures { careful, market_on }
-import ../steps { finish_year, play_hours, set_careful, start_over, tiles, top_up }
+import ../reading { tiles }
+import ../steps { finish_year, play_hours, set_careful, start_over, top_up }
 
 with test_tabs
 

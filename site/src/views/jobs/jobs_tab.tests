@@ -1,8 +1,7 @@
 import test_tabs { BrowserTab, css, open_tab }
+import ../reading { tiles }
 import ../saves { open_raw_save }
-import ../steps {
-  finish_year, ignore_limit, play_hours, set_tailored, skip_wait, start_over, tiles,
-}
+import ../steps { finish_year, ignore_limit, play_hours, set_tailored, skip_wait, start_over }
 
 with test_tabs
 
