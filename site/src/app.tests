@@ -1,5 +1,5 @@
 import test_tabs { css, open_tab, wait }
-import ./views/steps { start_over }
+import ./views/steps { finish_year, start_over }
 
 with test_tabs
 
@@ -28,6 +28,18 @@ test "Next month goes to the first of the month, and the season follows" {
   expect tab.texts(css(".date")) == ["February 1"]
   tab.click("Next month")
   expect tab.has_text(css(".season"), "Spring sign-ups")
+}
+
+test "the page says which period it shows, before the year and after it" {
+  set_time_limit(120s)
+  tab = open_tab("/")
+  tab.click("Freelancers")
+  expect tab.has_text(css(".tab-intro"), "Hires and unpaid hours are last December's.")
+  finish_year(tab)
+  expect tab.has_text(css(".tab-intro"), "Hires and unpaid hours are this year's.")
+  tab.click("Jobs")
+  expect tab.has_text(css(".tab-intro"), "These are the jobs that closed this year.")
+  expect tab.texts(css(".date, #scoreboard-title")) == ["Year's end", "Your year"]
 }
 
 test "a reload brings back the same day, policy and figures, with the clock stopped" {

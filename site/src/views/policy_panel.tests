@@ -1,4 +1,4 @@
-import test_tabs { css, open_tab }
+import test_tabs { BrowserTab, css, open_tab }
 import ../simulation/fixtures { market_on }
 import ./expected { figures }
 import ./reading { tiles }
@@ -55,6 +55,37 @@ test "a preset stays lit until a slider moves off it" {
   expect tab.texts(lit) == []
   tab.type("Inbox limit", "7")
   expect tab.texts(lit) == ["Patient waves"] and tab.texts(css(".slider b")).last() == "None"
+}
+
+// What a slider shows at each of its stops, from the left.
+fn stops_shown(tab: BrowserTab, slider: Str) -> Text {
+  [least, most, step] = ["min", "max", "step"].filter_map(
+    name => tab.attribute(slider, name)?.to_int()
+  ) else panic("it has no stops")
+  var shown = List<Text>()
+  for stop in 0..=(most - least) / step {
+    tab.type(slider, "{least + stop * step}")
+    shown.push(tab.attribute(slider, "aria-valuetext") else panic("it shows nothing"))
+  }
+
+  shown.join(", ")
+}
+
+test "each slider has just these stops" {
+  set_time_limit(120s)
+  tab = open_tab("/")
+  expect stops_shown(tab, "People in a wave") == "1, 2, 3, 4, 5, 6, 7, 8, 9, 10, 11, 12"
+  tab.click("Console decides")
+  for (slider, stops) in [
+    ("Proposals to aim for", "0.25, 0.5, 0.75, 1, 1.25, 1.5, 1.75, 2, 2.25, 2.5, 2.75, 3"),
+    ("Waves, at most", "1, 2, 3, 4"),
+    ("Wait between waves", "6 h, 12 h, 18 h, 1 d, 1 d 6 h, 1 d 12 h, 1 d 18 h, 2 d"),
+    ("Weight on replies", "0%, 10%, 20%, 30%, 40%, 50%, 60%, 70%, 80%, 90%, 100%"),
+    ("Seats for newcomers", "0%, 5%, 10%, 15%, 20%, 25%, 30%, 35%, 40%, 45%, 50%"),
+    ("Inbox limit", "1, 2, 3, 4, 5, 6, None"),
+  ] {
+    expect stops_shown(tab, slider) == stops
+  }
 }
 
 test "the percentages go in steps of 25, from 100% up for rush jobs and down for long proposals" {

@@ -2,7 +2,7 @@ import test_tabs { BrowserTab, css, open_tab, wait }
 import ../simulation/fixtures { careful, market_on }
 import ./expected { figures, figures_with_reasons }
 import ./reading { charts, column_words, shown_tips }
-import ./steps { is_fitted, set_careful, set_tailored, start_over, top_up }
+import ./steps { finish_year, is_fitted, set_careful, set_tailored, start_over, top_up }
 
 with test_tabs
 
@@ -119,6 +119,20 @@ test "a rehearsal keeps topping up, and so does pressing a size" {
 
   tab.click(css(".choices button:nth-child(8)"))
   expect tab.texts(css(".slider b"))[0] == "2" and tab.is_checked(top_up)
+}
+
+test "after the careful year, two aims are marked as best, and none can be pressed" {
+  set_time_limit(180s)
+  tab = open_tab("/")
+  set_careful(tab)
+  finish_year(tab)
+  tab.click("How many is enough?")
+  wait(1s)
+  expect tab.texts(css(".choices b")).join(" ") == "0.25 0.5 0.75 1 1.25 1.5 1.75 2 2.25 2.5 2.75 3"
+  expect tab.texts(css(".choices small"))
+    == [2, 2, 3, 3, 4, 4, 3, 3, 3, 2, 2, 2].map(met => "{met} of 4")
+  expect tab.texts(css(".choices .best b")) == ["1.25", "1.5"]
+  expect tab.count(css(".choices button:disabled")) == 12
 }
 
 // How far up the chart of departures something is, as a percentage.

@@ -4,7 +4,7 @@ import ../year { Diary }
 import ./expected { early_winners, figures }
 import ../console/policy
 import ./saves { open_save }
-import ./steps { play_months, play_to_report, start_over }
+import ./steps { play_months, play_to_report, set_careful, start_over }
 
 with test_tabs
 
@@ -42,6 +42,33 @@ test "the year ends by itself with a report, and can be tried again with the sam
   tab.click("Try this market again")
   wait(5s)
   expect tab.texts(css(".date")) == ["January 1"] and tab.value("People in a wave") == "12"
+}
+
+// README.md gives this year as its example.
+test "twelve months of Patient waves meet two goals" {
+  set_time_limit(120s)
+  tab = open_tab("/")
+  tab.click("Patient waves")
+  play_months(tab, 12)
+  expect tab.is_visible("Market 1: 2 of 4 goals met")
+  expect tab.texts(css(".report h2")) == ["Still looking for the balance"]
+  expect tab.texts(css(".report .score b")) == ["92.2%", "3.2 h", "46.4%", "55"]
+  expect tab.texts(css(".report .score small"))
+    == ["87.0%", "3.9 h", "45.0%", "56"].map(it => "old habit {it}")
+}
+
+test "the headline goes by how many goals were met" {
+  set_time_limit(120s)
+  (is_careful, rush, headline) = each(
+    (false, "100", "A hard year for everyone"),
+    (true, "100", "Enough invitations, and no more"),
+    (true, "200", "One goal short"),
+  )
+  tab = open_tab("/")
+  if is_careful { set_careful(tab) }
+  tab.type("Rush jobs", rush)
+  play_to_report(tab)
+  expect tab.texts(css(".report h2")) == [headline]
 }
 
 test "the report leads on to the next market, and the last market to the first" {

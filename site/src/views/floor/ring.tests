@@ -2,6 +2,7 @@ import test_tabs { css, open_tab }
 import ../../simulation/fixtures { market_on }
 import ../../year { Diary }
 import ../saves { open_save }
+import ../steps { finish_year }
 
 with test_tabs
 
@@ -31,6 +32,21 @@ test "a seat shows its person's inbox and recent hires, and pointing at it light
   end = polar(ring_radius, layout.seats(market)[id])
   expect tab.count(css(lit)) == inbox
   expect tab.count(css("{lit}[d$=' {end.x} {end.y}']")) == inbox
+}
+
+test "the seat of somebody who has left says why" {
+  set_time_limit(120s)
+  tab = open_tab("/")
+  finish_year(tab)
+  for words in [
+    "Wen Sato, Writing + Video. Left, worn out.",
+    "Nico Petrov, Video. Left, overlooked.",
+  ] {
+    expect tab.count(css(".seat[data-tip='{words}']")) == 1
+  }
+
+  expect tab.count(css(".seat.gone")) == 57
+  expect tab.count(css(".seat[data-tip$='Left, worn out.']")) == 8
 }
 
 test "an open job shows its count of proposals, and a click on it tells its story" {

@@ -2,6 +2,7 @@ import test_tabs { BrowserTab, css, open_tab, wait }
 import ../../console/policy { Policy }
 import ../../simulation/fixtures { market_on, world_on }
 import ../../year { Change, Diary }
+import ../reading { shown_tips }
 import ../saves { open_save }
 import ../steps { finish_year, play_months, start_over }
 
@@ -93,6 +94,30 @@ test "talent shows only when it's revealed, and looking changes nothing" {
     "{gifted.size} people deserve 4.20 stars or more. "
       + "Of those, {gifted.count(it => hires[it] == 0)} got no work and {left} left.",
   ]
+}
+
+test "two presses of Unpaid put the most unpaid hours first" {
+  set_time_limit(120s)
+  tab = open_tab("/")
+  finish_year(tab)
+  tab.click("Freelancers")
+  for _ in 0..2 { tab.click(css("th button", text: "Unpaid")) }
+  expect tab.texts(css("tbody tr > :is(:first-child, :last-child)"))[..6]
+    == ["Uma Bakker", "442 h", "Oona Aziz", "403 h", "Kofi Moreau", "381 h"]
+}
+
+test "once talent is revealed, the keys go from the least talented to the most" {
+  set_time_limit(120s)
+  tab = open_tab("/")
+  finish_year(tab)
+  for control in ["Freelancers", "Reveal hidden talent"] { tab.click(control) }
+  tab.press("tab")
+  expect tab.is_focused(css("#talent .plot"))
+  expect tab.texts(css("#talent h3")) == ["Hires by true talent"]
+  tab.press("right")
+  expect shown_tips(tab) == ["Idris Bakker: 2.74 stars, 0 hires"]
+  tab.press("end")
+  expect shown_tips(tab) == ["Finn Silva: 4.88 stars, 0 hires"]
 }
 
 test "a search for a rating finds the person who has it" {
