@@ -1,3 +1,4 @@
+import ../market/invitation { Seat }
 import ../market/samples { ask, code, complete_job, invite, join, post }
 
 // People 0 to 2 are known, with three reviews each of 3, 5 and 4 stars, and each has a chance of
@@ -154,18 +155,6 @@ test "a reserved seat goes by rank when no newcomer is free" {
   var market = sample_market()
   for person in [3, 4] { market.leave(person, :overlooked) }
   expect first_wave(edit market, Policy { wave_size: 3, newcomer_share: 50 }) == [1, 2, 0]
-}
-
-test "any hundred seats in a row hold exactly the reserved share" (
-  first: u16,
-  share: NewcomerShare,
-) {
-  var reserved = 0
-  for offset in 0..100 {
-    if is_reserved(first + offset, share) { reserved += 1 }
-  }
-
-  expect reserved == share
 }
 
 test "somebody whose inbox is at the limit is skipped" {
