@@ -1,6 +1,5 @@
 // Lists who could be in a job's next wave, and in what order.
 import ../market/calendar { Hour }
-import ../market/freelancer { Freelancer }
 import ../market/invitation { Percent, PersonId }
 import ../market/job { JobId }
 import ../market/market { Market }
@@ -15,14 +14,16 @@ pub data Candidate {
   chance: Percent,
   is_newcomer: Bool,
   idle_since: Hour,
-  // The open invitations of somebody who is at the inbox limit or past it, and 0 for anyone else.
-  backlog: Int,
+  // How many open invitations they hold.
+  inbox: Int,
+  // False if the inbox limit keeps them out, so that they can only top up a wave.
+  is_free: Bool,
 }
 
-pub fn Candidate.may_take_reserved_seat(self) -> Bool { @is_newcomer and @backlog == 0 }
+pub fn Candidate.may_take_reserved_seat(self) -> Bool { @is_newcomer and @is_free }
 
-// Free people come first, and then any who can top up the wave, from the smallest backlog. Within
-// that the best come first, and of two who tie, the one who has waited longer does.
+// Free people come first, and then any who can top up the wave, from the emptiest inbox. Within that
+// the best come first, and of two who tie, the one who has waited longer does.
 pub fn candidates(market: Market, id: JobId, policy: Policy) -> List<Candidate> {
   proved require id < market.jobs.size
 
@@ -39,14 +40,7 @@ pub fn candidates(market: Market, id: JobId, policy: Policy) -> List<Candidate> 
   }
 
   claim is_in_order(result)
-  claim every it in result { describes(it, market.people[it.person], policy) }
-  claim every it in result {
-    if is_free(market, id, policy, it.person) {
-      it.backlog == 0
-    } else {
-      0 < it.backlog and it.backlog == market.inbox_of(it.person)
-    }
-  }
+  claim every it in result { describes(it, market, id, policy) }
 
   (inboxes, inbox_limit) = (market.inboxes(), policy.inbox_limit_for(market.jobs[id].brief))
   var found = List<Candidate>()
@@ -60,11 +54,12 @@ pub fn candidates(market: Market, id: JobId, policy: Policy) -> List<Candidate> 
       chance: ranking.reply_chance(freelancer.record),
       is_newcomer: ranking.is_newcomer(freelancer.record),
       idle_since: freelancer.record.last_invited_at else freelancer.joined_at,
-      backlog: if is_at_limit { inboxes[person] } else { 0 },
+      inbox: inboxes[person],
+      is_free: not is_at_limit,
     })
   }
 
-  found.sort_by(it => (it.backlog, -it.score, it.idle_since))
+  found.sort_by(it => (not it.is_free, if it.is_free { 0 } else { it.inbox }, -it.score, it.idle_since))
   found
 }
 
@@ -81,14 +76,17 @@ pub spec fn is_in_order(listed: [Candidate]) -> Bool {
 }
 
 pub spec fn may_precede(a: Candidate, b: Candidate) -> Bool {
-  a.backlog < b.backlog
-    or (a.backlog == b.backlog
-      and (a.score > b.score or (a.score == b.score and a.idle_since <= b.idle_since)))
+  if a.is_free != b.is_free { return a.is_free }
+  if not a.is_free and a.inbox != b.inbox { return a.inbox < b.inbox }
+  a.score > b.score or (a.score == b.score and a.idle_since <= b.idle_since)
 }
 
-spec fn describes(it: Candidate, person: Freelancer, policy: Policy) -> Bool {
+spec fn describes(it: Candidate, market: Market, id: JobId, policy: Policy) -> Bool {
+  person = market.people.get(it.person) else return false
   it.score == ranking.score(person.record, policy.reply_weight)
     and it.chance == ranking.reply_chance(person.record)
     and it.is_newcomer == is_new(person)
     and it.idle_since == waiting_since(person)
+    and it.inbox == market.inbox_of(it.person)
+    and it.is_free == is_free(market, id, policy, it.person)
 }

@@ -4,7 +4,9 @@ import ./candidate { Candidate, is_in_order, lists_each_once, may_precede }
 import ./fairness { is_full }
 import ./policy { NewcomerShare, Policy, largest_wave }
 
-// A reserved seat goes to the newcomer who has waited longest, or by rank if none is free.
+// At the newcomers' turn, the seat is reserved for the free one who has waited longest, if there is
+// one. Any other seat goes to the next in line: by rank while free people last, and then as an
+// extra seat. `seats_taken` counts every invitation so far, to any job.
 pub fn fill_seats(
   ranked: [Candidate],
   policy: Policy,
@@ -42,7 +44,7 @@ pub fn fill_seats(
     chosen = queue.remove(newcomer else 0)
     seat: Seat = if newcomer is not none {
       :reserved
-    } else if chosen.backlog == 0 {
+    } else if chosen.is_free {
       :ranked
     } else {
       :extra
@@ -96,7 +98,7 @@ spec fn deserves(it: Candidate, pick: Pick, ranked: [Candidate], earlier: [Pick]
   it.person == pick.person
     and it.chance == pick.chance
     and not is_seated(earlier, it)
-    and (pick.seat == :extra) == (it.backlog != 0)
+    and (pick.seat == :extra) == not it.is_free
     and (pick.seat != :reserved or it.is_newcomer)
     and every other in ranked {
       is_seated(earlier, other) or match pick.seat {
