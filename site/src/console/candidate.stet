@@ -22,8 +22,8 @@ pub data Candidate {
 
 pub fn Candidate.may_take_reserved_seat(self) -> Bool { @is_newcomer and @is_free }
 
-// Free people come first, and then any who can top up the wave, from the emptiest inbox. Within that
-// the best come first, and of two who tie, the one who has waited longer does.
+// Free people come first, and then any who can top up the wave, from the emptiest inbox. Within
+// that the best come first, and of two who tie, the one who has waited longer does.
 pub fn candidates(market: Market, id: JobId, policy: Policy) -> List<Candidate> {
   proved require id < market.jobs.size
 
@@ -35,16 +35,16 @@ pub fn candidates(market: Market, id: JobId, policy: Policy) -> List<Candidate> 
 
   claim lists_each_once(result)
 
-  claim if policy.inbox_limit is none {
-    result.size == range_list(0, market.people.size).count(person => market.may_invite(id, person))
-  }
-
   claim is_in_order(result)
   claim every it in result { describes(it, market, id, policy) }
 
   (inboxes, inbox_limit) = (market.inboxes(), policy.inbox_limit_for(market.jobs[id].brief))
   var found = List<Candidate>()
   for person, freelancer in market.people {
+    invariant every seen in 0..person {
+      if is_in_reach(market, id, policy, seen) { found.any(it => it.person == seen) }
+    }
+
     if not market.may_invite(id, person) { continue }
     is_at_limit = inbox_limit is some(limit) and inboxes[person] >= limit
     if is_at_limit and not policy.tops_up { continue }
@@ -59,7 +59,9 @@ pub fn candidates(market: Market, id: JobId, policy: Policy) -> List<Candidate> 
     })
   }
 
-  found.sort_by(it => (not it.is_free, if it.is_free { 0 } else { it.inbox }, -it.score, it.idle_since))
+  found.sort_by(
+    it => (not it.is_free, if it.is_free { 0 } else { it.inbox }, -it.score, it.idle_since)
+  )
   found
 }
 

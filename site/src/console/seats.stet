@@ -17,7 +17,6 @@ pub fn fill_seats(
 
   // A wave stops growing once it's full, and not before, unless it runs out of people.
   claim result.size <= 12
-  claim is_full(result, target) or result.size == ranked.size
   claim is_full(result, target) or every it in ranked { is_seated(result, it) }
   claim result.is_empty() or not is_full(result[..result.size - 1], target)
 

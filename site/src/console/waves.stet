@@ -13,7 +13,8 @@ pub fn send_due_waves(edit market: Market, policy: Policy) {
   claim market.jobs.size == old market.jobs.size and market.now == old market.now
   claim every id, job in market.jobs { gains_one_wave_at_most(old market, id, job, policy) }
 
-  // Whatever makes a wave due, none goes out beyond the most that the policy allows.
+  // None goes out beyond the most that the policy allows. The claim above says so only by way of
+  // is_due, so this one is here to catch a slip that is_due shares with the code.
   claim every id, job in old market.jobs {
     every it in gained(job, market.jobs[id]) { it.wave.number <= policy.waves }
   }
