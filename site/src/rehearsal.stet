@@ -6,10 +6,10 @@ import ./simulation/world { World }
 
 // The same policy at each stop of its size slider, smallest first.
 pub fn sizes_of(base: Policy) -> List<Policy> {
-  List.filled_by(policy.largest_wave, at => match base.sizing {
-    :fixed => Policy { ..base, wave_size: at + 1 }
-    :learned => Policy { ..base, aim: 25 * (at + 1) }
-  })
+  match base.sizing {
+    :fixed => policy.wave_sizes.all().map(wave_size => Policy { ..base, wave_size })
+    :learned => policy.aims.all().map(aim => Policy { ..base, aim })
+  }
 }
 
 pub fn size_text(it: Policy) -> Text {

@@ -102,6 +102,12 @@ test "whatever a save leaves out is as in a new year" {
   expect shown[0] == "February 1" and shown == year_in(open_save(whole))
 }
 
+test "a saved setting may lie between two of its slider's stops" {
+  between = Policy { sizing: :learned, aim: 126 }
+  tab = open_save(Diary { changes: [Change { at: 0, policy: between }] })
+  expect tab.texts(css(".slider b"))[0] == "1.26"
+}
+
 test "a save that's damaged from outside doesn't take the year off the screen" {
   tab = open_tab("/")
   tab.click("Next month")

@@ -4,19 +4,37 @@ import ../market/calendar
 import ../market/invitation { Percent, Target }
 import ../market/job { Brief }
 import ./fairness
+import ./stops { Stops }
 
 pub const largest_wave = 12
 
-pub type WaveSize = Int where 1 <= it <= largest_wave
+pub const wave_sizes = Stops { least: 1, most: largest_wave }
+pub type WaveSize = Int where wave_sizes.least <= it <= wave_sizes.most
 
 // The proposals that a wave should bring in, in hundredths.
-pub type Aim = Int where 25 <= it <= 300
-pub type WaveCount = Int where 1 <= it <= 4
-pub type Gap = Int where 6 <= it <= 48
-pub type NewcomerShare = Int where 0 <= it <= 50
-pub type InboxLimit = Int where 1 <= it <= 6
-pub type RushScale = Int where 100 <= it <= 300
-pub type LongScale = Int where 25 <= it <= 100
+pub const aims = Stops { least: 25, most: 300, step: 25 }
+pub type Aim = Int where aims.least <= it <= aims.most
+
+pub const wave_counts = Stops { least: 1, most: 4 }
+pub type WaveCount = Int where wave_counts.least <= it <= wave_counts.most
+
+pub const gaps = Stops { least: 6, most: 48, step: calendar.step }
+pub type Gap = Int where gaps.least <= it <= gaps.most
+
+pub const newcomer_shares = Stops { least: 0, most: 50, step: 5 }
+pub type NewcomerShare = Int where newcomer_shares.least <= it <= newcomer_shares.most
+
+pub const inbox_limits = Stops { least: 1, most: 6 }
+pub type InboxLimit = Int where inbox_limits.least <= it <= inbox_limits.most
+
+pub const rush_scales = Stops { least: 100, most: 300, step: 25 }
+pub type RushScale = Int where rush_scales.least <= it <= rush_scales.most
+
+pub const long_scales = Stops { least: 25, most: 100, step: 25 }
+pub type LongScale = Int where long_scales.least <= it <= long_scales.most
+
+// A weight may be any Percent.
+pub const reply_weights = Stops { least: 0, most: 100, step: 10 }
 
 // A fixed wave has `wave_size` people. A learned one grows until its `aim` is expected.
 pub type Sizing = fixed | learned

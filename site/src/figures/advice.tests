@@ -53,7 +53,7 @@ test "a move is allowed just when its slider can go that way" with test_tabs {
       waves,
       hours_between_waves: hours,
       newcomer_share: share,
-      inbox_limit: policy.InboxLimit.of(limit),
+      inbox_limit: if limit == 7 { none } else { limit },
     })
   }
 }

@@ -5,12 +5,13 @@ import widgets/dialog
 import ../console/policy { Policy }
 import ../console/preset { Preset }
 import ../console/ranking
+import ../console/stops { Stops }
 import ../market/calendar
 import ../session { adopt }
 import ./finger { Finger }
 
-// The inbox slider's last stop stands for having no limit.
-const no_limit = 7
+// The inbox slider has one stop past the loosest limit, which stands for having none.
+const no_limit = policy.inbox_limits.most + policy.inbox_limits.step
 
 // On a narrow screen there's no room beside the market, so the controls open in a sheet.
 pub view PolicyPanel() {
@@ -78,8 +79,7 @@ view HowMany() {
       shown="{@current.wave_size}"
       hint="The same for every job that isn't scaled below."
       setting={@current.wave_size}
-      least={1}
-      most={policy.largest_wave}
+      stops={policy.wave_sizes}
       on.set={adopt(Policy { ..@current, wave_size: value })}
     />
     :learned => <Slider
@@ -87,9 +87,7 @@ view HowMany() {
       shown={policy.proposals_text(@current.aim)}
       hint="A wave grows until this many are expected, up to {policy.largest_wave} people. That assumes that everyone has time to answer."
       setting={@current.aim}
-      least={25}
-      most={300}
-      step={25}
+      stops={policy.aims}
       on.set={adopt(Policy { ..@current, aim: value })}
     />
   }
@@ -98,9 +96,7 @@ view HowMany() {
     shown="{@current.rush_scale}%"
     hint="Scales each wave if the client allows two days."
     setting={@current.rush_scale}
-    least={100}
-    most={300}
-    step={25}
+    stops={policy.rush_scales}
     on.set={adopt(Policy { ..@current, rush_scale: value })}
   />
   <Slider
@@ -108,9 +104,7 @@ view HowMany() {
     shown="{@current.long_scale}%"
     hint="Scales each wave if a proposal takes three hours."
     setting={@current.long_scale}
-    least={25}
-    most={100}
-    step={25}
+    stops={policy.long_scales}
     on.set={adopt(Policy { ..@current, long_scale: value })}
   />
 }
@@ -124,8 +118,7 @@ view When() {
     shown="{@current.waves}"
     hint="Another goes out only if the job is still open."
     setting={@current.waves}
-    least={1}
-    most={4}
+    stops={policy.wave_counts}
     on.set={adopt(Policy { ..@current, waves: value })}
   />
   <Slider
@@ -133,9 +126,7 @@ view When() {
     shown={calendar.span(@current.hours_between_waves)}
     hint="Clients look daily, and leave after 2 to 4 days."
     setting={@current.hours_between_waves}
-    least={6}
-    most={48}
-    step={calendar.step}
+    stops={policy.gaps}
     is_idle={@current.waves == 1}
     on.set={adopt(Policy { ..@current, hours_between_waves: value })}
   />
@@ -157,9 +148,7 @@ view Who() {
     shown="{@current.reply_weight}%"
     hint="The other {100 - @current.reply_weight}% of a rank comes from reviews."
     setting={@current.reply_weight}
-    least={0}
-    most={100}
-    step={10}
+    stops={policy.reply_weights}
     on.set={adopt(Policy { ..@current, reply_weight: value })}
   />
   <Slider
@@ -167,9 +156,7 @@ view Who() {
     shown="{@current.newcomer_share}%"
     hint="Kept for people with fewer than {ranking.reviews_to_be_known} reviews."
     setting={@current.newcomer_share}
-    least={0}
-    most={50}
-    step={5}
+    stops={policy.newcomer_shares}
     on.set={adopt(Policy { ..@current, newcomer_share: value })}
   />
   <Slider
@@ -177,9 +164,8 @@ view Who() {
     shown={if @current.inbox_limit is some(limit) { "{limit}" } else { "None" }}
     hint="Skips anyone who has this many invitations open."
     setting={@current.inbox_limit else no_limit}
-    least={1}
-    most={no_limit}
-    on.set={adopt(Policy { ..@current, inbox_limit: policy.InboxLimit.of(value) })}
+    stops={Stops { ..policy.inbox_limits, most: no_limit }}
+    on.set={adopt(Policy { ..@current, inbox_limit: if value == no_limit { none } else { value } })}
   />
   <Switch
     label="Two-skill jobs ignore the inbox limit"
@@ -202,9 +188,7 @@ view Slider(
   shown: Str,
   hint: Str,
   setting: Int,
-  least: Int,
-  most: Int,
-  step: Int = 1,
+  stops: Stops,
   is_idle: Bool = false,
   on.set: Int,
 ) {
@@ -225,9 +209,9 @@ view Slider(
       aria-label={label}
       aria-valuetext={shown}
       disabled={is_idle}
-      min={least}
-      max={most}
-      step={step}
+      min={stops.least}
+      max={stops.most}
+      step={stops.step}
       value={setting}
       on.input={if @finger.allows(value) { on.set(value) }}
       on.pointerdown={land(event)}
