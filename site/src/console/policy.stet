@@ -67,6 +67,31 @@ pub Policy is Json
 
 pub const old_habit = Policy {}
 
+// With one wave, there's nothing to wait between.
+pub fn Policy.has_waits(self) -> Bool { @waves > 1 }
+
+pub table Switch          | label: Str {
+  skips_wait              | "Skip the wait when nobody's left"
+  two_skills_ignore_limit | "Two-skill jobs ignore the inbox limit"
+  tops_up                 | "Top up short waves"
+}
+
+pub fn Policy.is_on(self, switch: Switch) -> Bool {
+  match switch {
+    :skips_wait => @skips_wait
+    :two_skills_ignore_limit => @two_skills_ignore_limit
+    :tops_up => @tops_up
+  }
+}
+
+// An idle switch keeps its position, but has nothing to act on.
+pub fn Policy.is_idle(self, switch: Switch) -> Bool {
+  match switch {
+    :skips_wait => not @has_waits()
+    :two_skills_ignore_limit | :tops_up => @inbox_limit is none
+  }
+}
+
 // What each wave of this job is sized for. It's rounded once, after both percentages, halves up.
 pub fn Policy.target_for(self, brief: Brief) -> Target {
   claim fairness.is_sized_for(result, brief, self)
@@ -126,12 +151,9 @@ pub fn Policy.describe(self) -> Text {
   if @inbox_limit is some(limit) { parts.push("Inbox limit of {limit}") }
   if @rush_scale != 100 { parts.push("Rush jobs at {@rush_scale}%") }
   if @long_scale != 100 { parts.push("Long proposals at {@long_scale}%") }
-  if @skips_wait and @waves > 1 { parts.push("Skip the wait when nobody's left") }
-  if @two_skills_ignore_limit and @inbox_limit is not none {
-    parts.push("Two-skill jobs ignore the inbox limit")
+  for switch in Switch.all {
+    if @is_on(switch) and not @is_idle(switch) { parts.push(switch.label) }
   }
-
-  if @tops_up and @inbox_limit is not none { parts.push("Top up short waves") }
 
   "{parts.join(". ")}."
 }

@@ -1,6 +1,6 @@
 // How the console and the simulation work, for whoever wants to check them.
 import widgets/dialog
-import ../console/policy
+import ../console/policy { Switch }
 import ../console/ranking
 import ../figures/loss { Loss }
 import ../market/record
@@ -30,12 +30,12 @@ pub view Help(children: view(), on.close) {
         <b>"Long proposals"</b> " scales every wave of a job whose proposal takes three hours."
       </li>
       <li>
-        <b>"Skip the wait when nobody's left"</b>
+        <b>{Switch.skips_wait.label}</b>
         " sends a job's next wave at once if none of its invitations is open. A standing proposal is "
         "open. The early wave counts toward “Waves, at most”, and the next wait runs from it."
       </li>
       <li>
-        <b>"Two-skill jobs ignore the inbox limit"</b>
+        <b>{Switch.two_skills_ignore_limit.label}</b>
         " lets them invite people whose inboxes are full. Their invitations still fill inboxes as "
         "other jobs see them."
       </li>
@@ -47,7 +47,7 @@ pub view Help(children: view(), on.close) {
     </p>
     <h3>"When too few people are free"</h3>
     <p>
-      <b>"Top up short waves"</b>
+      <b>{Switch.tops_up.label}</b>
       " lets a wave that runs out of free people go past the inbox limit until it's full. Whoever "
       "holds the fewest open invitations comes first, and rank breaks a tie. A job's story marks "
       "each as an extra seat, which is never a newcomer's reserved seat. People who are fully booked "

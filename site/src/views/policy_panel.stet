@@ -2,7 +2,7 @@
 import browser
 import icons { Icon }
 import widgets/dialog
-import ../console/policy { Policy }
+import ../console/policy { Policy, Switch }
 import ../console/preset { Preset }
 import ../console/ranking
 import ../console/stops { Stops }
@@ -127,14 +127,12 @@ view When() {
     hint="Clients look daily, and leave after 2 to 4 days."
     setting={@current.hours_between_waves}
     stops={policy.gaps}
-    is_idle={@current.waves == 1}
+    is_idle={not @current.has_waits()}
     on.set={adopt(Policy { ..@current, hours_between_waves: value })}
   />
-  <Switch
-    label="Skip the wait when nobody's left"
+  <Toggle
+    switch={:skips_wait}
     hint="Sends the next at once if no invitation is open."
-    is_on={@current.skips_wait}
-    is_idle={@current.waves == 1}
     on.set={adopt(Policy { ..@current, skips_wait: value })}
   />
 }
@@ -167,18 +165,14 @@ view Who() {
     stops={Stops { ..policy.inbox_limits, most: no_limit }}
     on.set={adopt(Policy { ..@current, inbox_limit: if value == no_limit { none } else { value } })}
   />
-  <Switch
-    label="Two-skill jobs ignore the inbox limit"
+  <Toggle
+    switch={:two_skills_ignore_limit}
     hint="Their invitations still count for other jobs."
-    is_on={@current.two_skills_ignore_limit}
-    is_idle={@current.inbox_limit is none}
     on.set={adopt(Policy { ..@current, two_skills_ignore_limit: value })}
   />
-  <Switch
-    label="Top up short waves"
+  <Toggle
+    switch={:tops_up}
     hint="Goes past the limit if too few people are free."
-    is_on={@current.tops_up}
-    is_idle={@current.inbox_limit is none}
     on.set={adopt(Policy { ..@current, tops_up: value })}
   />
 }
@@ -229,15 +223,17 @@ view Slider(
 // A touch that can't be canceled has landed on a page that's still gliding, and only stops it.
 fn catches_a_glide(touch: EventHandle) -> Bool { browser.event_of(touch)?.cancelable == false }
 
-view Switch(label: Str, hint: Str, is_on: Bool, is_idle: Bool, on.set: Bool) {
-  <label class="switch" class.idle={is_idle}>
-    <span class="name">{label}</span>
+view Toggle(switch: Switch, hint: Str, on.set: Bool) {
+  live is_idle = session.settings.is_idle(switch)
+
+  <label class="switch" class.idle={@is_idle}>
+    <span class="name">{switch.label}</span>
     <input
       type="checkbox"
       role="switch"
-      aria-label={label}
-      disabled={is_idle}
-      checked={is_on}
+      aria-label={switch.label}
+      disabled={@is_idle}
+      checked={session.settings.is_on(switch)}
       on.change={on.set(checked)}
     />
     <small>{hint}</small>
