@@ -1,5 +1,5 @@
 // What to try next time, for a goal that was missed.
-import ../console/policy { Aim, Gap, NewcomerShare, Policy, WaveCount, WaveSize }
+import ../console/policy { Policy }
 import ./measure { Measure }
 import ./tally { Tally }
 
@@ -41,29 +41,28 @@ spec fn is_tighter(a: Policy, b: Policy) -> Bool {
   a.inbox_limit is some(limit) and (b.inbox_limit is not some(other) or limit < other)
 }
 
-// A policy that goes further that way, or none if the setting is at its end.
+// The policy with that slider pushed to its end, or none if it's there already or is disabled. The
+// lead is never shown this policy. It's what proves that she can follow the advice.
 fn Move.applied_to(self, current: Policy) -> Policy? {
   claim if result is some(next) { goes_further(self, current, next) }
   claim (result is not none) == can_follow(self, current)
 
   var next = current
-  step = if self is :fewer_waves | :smaller_waves { -1 } else { 1 }
   match self {
-    :more_waves | :fewer_waves => next.waves = try WaveCount.of(current.waves + step)
-    :larger_waves | :smaller_waves => match current.sizing {
-      :fixed => next.wave_size = try WaveSize.of(current.wave_size + step)
-      :learned => next.aim = try Aim.of(current.aim + step)
-    }
-    :longer_wait if current.waves == 1 => return none
-    :longer_wait => next.hours_between_waves = try Gap.of(current.hours_between_waves + 1)
-    :looser_inbox if current.inbox_limit is none => return none
+    :more_waves => next.waves = policy.wave_counts.most
+    :fewer_waves => next.waves = policy.wave_counts.least
+    :larger_waves if current.sizing == :fixed => next.wave_size = policy.wave_sizes.most
+    :larger_waves => next.aim = policy.aims.most
+    :smaller_waves if current.sizing == :fixed => next.wave_size = policy.wave_sizes.least
+    :smaller_waves => next.aim = policy.aims.least
+    :longer_wait if current.has_waits() => next.hours_between_waves = policy.gaps.most
+    :longer_wait => return none
     :looser_inbox => next.inbox_limit = none
-    :tighter_inbox if current.inbox_limit == 1 => return none
-    :tighter_inbox => next.inbox_limit = 1
-    :more_seats => next.newcomer_share = try NewcomerShare.of(current.newcomer_share + 1)
+    :tighter_inbox => next.inbox_limit = policy.inbox_limits.least
+    :more_seats => next.newcomer_share = policy.newcomer_shares.most
   }
 
-  next
+  if next == current { none } else { next }
 }
 
 // The moves that would help, with the first to try first, and what they're for.
