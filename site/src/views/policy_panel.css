@@ -9,7 +9,6 @@ h2 { margin-top: 0.5rem; padding-top: 0.75rem; border-top: 1px solid var(--borde
 .segmented button { flex: 1; }
 
 .slider { gap: 0.1rem; }
-.slider input { width: 100%; margin: 0; }
 .switch { display: grid; grid-template-columns: 1fr auto; align-items: center; gap: 0.1rem 0.5rem; }
 .switch .name { grid-area: 1 / 1; }
 .switch input { grid-area: 1 / 2; margin: 0; }

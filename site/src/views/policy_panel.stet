@@ -1,5 +1,4 @@
 // The controls of the policy. A change applies from the next wave, even for jobs already open.
-import browser
 import icons { Icon }
 import widgets/dialog
 import ../console/policy { Policy, Switch }
@@ -8,7 +7,7 @@ import ../console/ranking
 import ../console/stops { Stops }
 import ../market/calendar
 import ../session { adopt }
-import ./finger { Finger }
+import ./range_input { RangeInput }
 
 // The inbox slider has one stop past the loosest limit, which stands for having none.
 const no_limit = policy.inbox_limits.most + policy.inbox_limits.step
@@ -186,42 +185,19 @@ view Slider(
   is_idle: Bool = false,
   on.set: Int,
 ) {
-  var finger = Finger.lifted
-
-  fn land(press: PointerEvent) {
-    @finger = if press.touch or press.pen {
-      :landed(press.client_x, press.client_y, none)
-    } else {
-      :lifted
-    }
-  }
-
   <label class="slider" class.idle={is_idle}>
     <span class="name">{label} <b>{shown}</b></span>
-    <input
-      type="range"
+    <RangeInput
+      setting={setting}
+      stops={stops}
       aria-label={label}
       aria-valuetext={shown}
       disabled={is_idle}
-      min={stops.least}
-      max={stops.most}
-      step={stops.step}
-      value={setting}
-      on.input={if @finger.allows(value) { on.set(value) }}
-      on.pointerdown={land(event)}
-      on.touchstart={if catches_a_glide(event.handle) { @finger = :scrolling }}
-      on.pointermove={@finger.move_to(event.client_x, event.client_y)}
-      on.pointerup={if @finger.lift() is some(tapped) { on.set(tapped) }}
-      on.pointercancel={@finger = :scrolling}
-      on.touchend={@finger = :lifted}
-      on.touchcancel={@finger = :lifted}
+      on.set={on.set(value)}
     />
     <small>{hint}</small>
   </label>
 }
-
-// A touch that can't be canceled has landed on a page that's still gliding, and only stops it.
-fn catches_a_glide(touch: EventHandle) -> Bool { browser.event_of(touch)?.cancelable == false }
 
 view Toggle(switch: Switch, hint: Str, on.set: Bool) {
   live is_idle = session.settings.is_idle(switch)
