@@ -75,7 +75,7 @@ h2, h3 { margin: 0; }
 .yours { --tone: var(--chart-1); }
 .habit { --tone: var(--known); }
 .early { --tone: var(--early); }
-.newcomer, .overlooked { --tone: var(--newcomer); }
+.newcomer, .gave_up { --tone: var(--newcomer); }
 
 /* The key to a picture. Each item has a dot or a line in its tone. */
 .key { display: flex; flex-wrap: wrap; gap: 0.15rem 0.9rem; margin: 0; padding: 0; font-size: 0.8rem; list-style: none; }

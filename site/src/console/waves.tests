@@ -153,7 +153,7 @@ test "reserved seats go round the newcomers, even when each wave has one seat" {
 
 test "a reserved seat goes by rank when no newcomer is free" {
   var market = sample_market()
-  for person in [3, 4] { market.leave(person, :overlooked) }
+  for person in [3, 4] { market.leave(person, :gave_up) }
   expect first_wave(edit market, Policy { wave_size: 3, newcomer_share: 50 }) == [1, 2, 0]
 }
 
@@ -237,7 +237,7 @@ test "no extra seat goes to somebody who is fully booked or has left, and the wa
   booked = post(edit market)
   ask(edit market, booked, 1)
   expect market.award(booked, 1)
-  market.leave(3, :overlooked)
+  market.leave(3, :gave_up)
   expect first_wave(edit market, Policy { ..topping_up, wave_size: 4 }) == [2, 4, 0]
   expect is_latest_short(market)
 }

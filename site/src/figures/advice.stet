@@ -74,7 +74,7 @@ fn remedy(it: Measure, sum: Tally) -> Remedy {
       moves: [:more_waves, :larger_waves, :looser_inbox],
       purpose: "bring in more proposals",
     }
-  } else if it == :unpaid or (it == :departures and sum.worn_out > sum.overlooked) {
+  } else if it == :unpaid or (it == :departures and sum.worn_out > sum.gave_up) {
     Remedy {
       moves: [:smaller_waves, :longer_wait, :fewer_waves],
       purpose: "ask for fewer proposals",

@@ -19,7 +19,7 @@ test "when no move is left, the advice says only that those three are at their e
 }
 
 test "departures call for fewer proposals only if more were worn out than gave up waiting" {
-  (worn, tied) = (Tally { worn_out: 16, overlooked: 15 }, Tally { worn_out: 15, overlooked: 15 })
+  (worn, tied) = (Tally { worn_out: 16, gave_up: 15 }, Tally { worn_out: 15, gave_up: 15 })
   expect text(:departures, worn, Policy {}) == "To ask for fewer proposals, try smaller waves."
   expect text(:departures, tied, Policy {})
     == "To spread the work, try a tighter inbox limit or more seats for newcomers."

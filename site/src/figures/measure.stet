@@ -1,5 +1,6 @@
 // The four figures that the lead is judged by. Each is in tenths, and is rounded before it's
 // compared with its goal, so that a goal is met exactly when it looks met.
+import ../market/freelancer { Reason }
 import ./tally { Tally }
 
 pub table Measure | label: Str               | unit: Str | goal: Int | meaning: Str {
@@ -15,7 +16,7 @@ pub fn Measure.of(self, sum: Tally) -> Int? {
     :filled => tenths(100 * sum.filled, sum.closed)
     :unpaid => tenths(sum.unpaid_hours, sum.filled)
     :concentration => tenths(100 * sum.early_wins, sum.filled)
-    :departures => 10 * (sum.worn_out + sum.overlooked)
+    :departures => 10 * (sum.worn_out + sum.gave_up)
   }
 }
 
@@ -40,13 +41,13 @@ pub fn Measure.brief(self, value: Int) -> Text {
 pub fn Measure.show_with_reasons(self, sum: Tally) -> Text {
   // The two reasons for leaving add up to the total that's shown.
   claim if self == :departures {
-    (worn_out, gave_up) = (sum.worn_out, sum.overlooked)
+    (worn_out, gave_up) = (sum.worn_out, sum.gave_up)
     result == "{worn_out + gave_up} ({worn_out} worn out, {gave_up} gave up waiting)"
   }
 
   figure = @show(@of(sum))
   if self != :departures { return figure }
-  "{figure} ({sum.worn_out} worn out, {sum.overlooked} gave up waiting)"
+  "{figure} ({sum.worn_out} {Reason.worn_out.phrase}, {sum.gave_up} {Reason.gave_up.phrase})"
 }
 
 pub fn Measure.goal_text(self) -> Text {
@@ -58,7 +59,7 @@ fn tenths(part: Int, whole: Int) -> Int? {
 }
 
 test "each figure is worked out, rounded and shown" {
-  sum = Tally { closed: 9, filled: 6, early_wins: 1, unpaid_hours: 20, worn_out: 2, overlooked: 5 }
+  sum = Tally { closed: 9, filled: 6, early_wins: 1, unpaid_hours: 20, worn_out: 2, gave_up: 5 }
   expect Measure.all.map(it => it.show(it.of(sum))) == ["66.7%", "3.3 h", "16.7%", "7"]
   expect Measure.all.map(it => it.is_met(sum)) == [false, true, true, true]
 }
@@ -69,4 +70,4 @@ test "with no jobs there's no rate, and no goal for one is met" {
 }
 
 expect Measure.filled.is_met(Tally { closed: 10, filled: 9 })
-expect not Measure.departures.is_met(Tally { overlooked: 26 })
+expect not Measure.departures.is_met(Tally { gave_up: 26 })

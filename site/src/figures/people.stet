@@ -35,7 +35,7 @@ pub fn of(market: Market, early_winners: [PersonId], period: Period) -> List<Per
   // As many are marked as gone as the tally says left, in any period that reaches to the present.
   claim if market.people.all(person => person.departure is not some(gone) or gone.at < period.to) {
     sum = tally.of(market, early_winners, period)
-    result.count(line => not line.is_here) == sum.worn_out + sum.overlooked
+    result.count(line => not line.is_here) == sum.worn_out + sum.gave_up
   }
 
   // Nobody who is still here is missing.
@@ -60,7 +60,7 @@ pub fn of(market: Market, early_winners: [PersonId], period: Period) -> List<Per
       skills: it.profile.skills.label(),
       standing: roster.standing(id, it, early_winners),
       status: if it.departure is some(gone) {
-        gone.reason.label
+        gone.reason.status
       } else {
         "{it.jobs_in_hand} of {it.profile.capacity} slots"
       },

@@ -5,7 +5,7 @@ import ../year { Year }
 
 fn expect_to_match_the_tiles(played: Year, period: Period) {
   (lines, sum) = (of(played.world.market, played.early_winners, period), played.tally(period))
-  expect lines.count(it => not it.is_here) == sum.worn_out + sum.overlooked
+  expect lines.count(it => not it.is_here) == sum.worn_out + sum.gave_up
   expect lines.sum(it => it.hires) == sum.filled
   expect lines.sum(it => it.unpaid_hours) == sum.unpaid_hours
 }

@@ -14,13 +14,13 @@ pub data Tally {
   invitations: Int = 0,
   unpaid_hours: Int = 0,
   worn_out: Int = 0,
-  overlooked: Int = 0,
+  gave_up: Int = 0,
 }
 
 pub fn Tally.left(self, reason: Reason) -> Int {
   match reason {
     :worn_out => @worn_out
-    :overlooked => @overlooked
+    :gave_up => @gave_up
   }
 }
 
@@ -54,7 +54,7 @@ pub fn of(market: Market, early_winners: [PersonId], period: Period) -> Tally {
     0
   })
 
-  claim result.worn_out + result.overlooked
+  claim result.worn_out + result.gave_up
     == market.people.count(person => person.departure is some(gone) and period.has(gone.at))
   claim result.worn_out == market.people.count(
     person => person.departure is some(gone) and period.has(gone.at) and gone.reason == :worn_out
@@ -76,7 +76,7 @@ pub fn of(market: Market, early_winners: [PersonId], period: Period) -> Tally {
     if not period.has(departure.at) { continue }
     match departure.reason {
       :worn_out => sum.worn_out += 1
-      :overlooked => sum.overlooked += 1
+      :gave_up => sum.gave_up += 1
     }
   }
 

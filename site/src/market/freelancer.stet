@@ -5,10 +5,12 @@ import ./skill { Skills }
 // What a freelancer says about themselves. `capacity` is how many jobs they can work on at once.
 pub data Profile { name: Text, skills: Skills, capacity: Size }
 
-// Worn out by proposals that went unpaid, or tired of waiting to be invited.
-pub table Reason | label: Str {
-  worn_out       | "Left, worn out"
-  overlooked     | "Left, overlooked"
+// Why somebody left: worn out by proposals that went unpaid, or tired of waiting to be invited.
+// `label` names the reason in a chart's key, `phrase` follows a count, and `status` is said of one
+// person.
+pub table Reason | label: Str        | phrase: Str       | status: Str {
+  worn_out       | "Worn out"        | "worn out"        | "Left, worn out"
+  gave_up        | "Gave up waiting" | "gave up waiting" | "Left, overlooked"
 }
 
 pub data Departure { at: Hour, reason: Reason }

@@ -12,7 +12,7 @@ test "nobody is invited twice, or after leaving, or to a job that has closed" {
   (ana, ben, cy) = (join(edit market), join(edit market), join(edit market))
   job = post(edit market)
   expect invite(edit market, job, ana) and not invite(edit market, job, ana)
-  market.leave(ben, :overlooked)
+  market.leave(ben, :gave_up)
   expect not invite(edit market, job, ben)
   market.lose(job)
   expect not invite(edit market, job, cy)

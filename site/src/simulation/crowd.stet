@@ -77,7 +77,7 @@ pub fn Crowd.reason_to_leave(self, id: PersonId, person: Freelancer, now: Hour) 
   (nature, record) = (@natures[id], person.record)
   if record.proposals_since_win >= nature.tolerance { return :worn_out }
   idle_since = record.last_invited_at else person.joined_at
-  if now - idle_since >= nature.patience { :overlooked } else { none }
+  if now - idle_since >= nature.patience { :gave_up } else { none }
 }
 
 // A review depends on luck and on the worker's own talent, and on nothing else about anybody.

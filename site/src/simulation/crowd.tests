@@ -50,7 +50,7 @@ test "each person leaves when their own tolerance or patience runs out" {
   profile = Profile { name: "Ana", skills: Skills { main: :design }, capacity: 1 }
   var person = Freelancer { profile, joined_at: 24 }
   expect crowd.reason_to_leave(1, person, 138) is none
-  expect crowd.reason_to_leave(1, person, 144) == :overlooked
+  expect crowd.reason_to_leave(1, person, 144) == :gave_up
   expect crowd.reason_to_leave(0, person, 144) is none
 
   person.record.note_invitation(144)

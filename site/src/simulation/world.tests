@@ -80,7 +80,7 @@ test "reserved seats keep newcomers from giving up" {
   seed = each(1, 2, 3)
   closed = world_on(180, Policy {}, seed: seed)
   open = world_on(180, Policy { newcomer_share: 30 }, seed: seed)
-  expect departures(open, :overlooked) < departures(closed, :overlooked)
+  expect departures(open, :gave_up) < departures(closed, :gave_up)
 }
 
 // How many jobs this person was working on at the end of that hour, by the jobs' own dates.
@@ -209,7 +209,7 @@ test "people leave for their own reasons, and never with a job in hand or an ope
     }
   }
 
-  expect departures(world, :worn_out) > 0 and departures(world, :overlooked) > 0
+  expect departures(world, :worn_out) > 0 and departures(world, :gave_up) > 0
 }
 
 test "somebody who has run out of patience still finishes the job in hand" {
@@ -225,7 +225,7 @@ test "somebody who has run out of patience still finishes the job in hand" {
   expect world.market.people[0].is_here()
   world.deliver_work()
   world.come_and_go()
-  expect world.market.people[0].departure?.reason == :overlooked
+  expect world.market.people[0].departure?.reason == :gave_up
 }
 
 test "three times as many people join in March and April" {

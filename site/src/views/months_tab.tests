@@ -63,7 +63,7 @@ test "a month's tip for departures gives the lead's two reasons, and the old hab
   finish_year(tab)
   expect column_words(tab, "departures", 12)
     == "December: 56 (7 worn out, 49 gave up waiting), old habit 56"
-  expect tab.count(css("#chart-departures :is(.worn_out, .overlooked)")) == 0
+  expect tab.count(css("#chart-departures :is(.worn_out, .gave_up)")) == 0
 }
 
 fn point_count(tab: BrowserTab, line: Str) -> Int {

@@ -77,7 +77,7 @@ test "departures are drawn by reason too, and on a phone the keyboard reads all 
   // The axis runs from 0 at a height of 100 to 150 at 0, and the goal is still the total's.
   expect tab.texts(css("#chart-departures .tick")) == ["0", "50", "100", "150"]
   expect height_of(tab, ".goal-line") == "16.7"
-  for (line, at_1, at_12) in [("yours", 101, 56), ("worn_out", 0, 34), ("overlooked", 101, 22)] {
+  for (line, at_1, at_12) in [("yours", 101, 56), ("worn_out", 0, 34), ("gave_up", 101, 22)] {
     points = tab.attribute(css("#chart-departures polyline.{line}"), "points") else panic("no line")
     expect points.starts_with("0.5,{(100.0 - F64(at_1) / 1.5).to_fixed(1)} ")
     expect points.ends_with(" 11.5,{(100.0 - F64(at_12) / 1.5).to_fixed(1)}")

@@ -5,7 +5,7 @@ polyline { fill: none; stroke: var(--tone); stroke-width: 2.5; stroke-linejoin: 
 polyline.habit { stroke-width: 1.5; stroke-dasharray: 5 4; }
 polyline.faint { opacity: 0.3; }
 polyline.worn_out { stroke-width: 1.5; }
-polyline.overlooked { stroke-width: 1.5; stroke-dasharray: 8 4; }
+polyline.gave_up { stroke-width: 1.5; stroke-dasharray: 8 4; }
 
 .column { position: relative; flex: 1; }
 .column.marked { background: color-mix(in oklab, var(--primary) 10%, transparent); }
@@ -20,7 +20,7 @@ i.habit { width: 4px; height: 4px; }
 /* Each reason for leaving has its own shape, which still shows behind the total's dot. */
 .key { margin-left: auto; color: var(--foreground); }
 i.worn_out, .key .worn_out::before { width: 12px; height: 11px; border-radius: 0; clip-path: polygon(50% 0, 100% 100%, 0 100%); }
-i.overlooked, .key .overlooked::before { width: 9px; height: 9px; border-radius: 0; }
+i.gave_up, .key .gave_up::before { width: 9px; height: 9px; border-radius: 0; }
 
 @media (max-width: 30rem) {
   .plot .column span { font-size: 0.62rem; }

@@ -34,8 +34,7 @@ pub view LineChart(measure: Measure, columns: [Column], note: Str, shows_reasons
       if shows_reasons {
         <ul class="key">
           <li class="yours">"Total"</li>
-          <li class="worn_out">"Worn out"</li>
-          <li class="overlooked">"Gave up waiting"</li>
+          for reason in @reasons { <li class={reason.name}>{reason.label}</li> }
         </ul>
       }
     </figcaption>

@@ -165,7 +165,7 @@ view Seat(
 
 fn describe(person: Freelancer, inbox: Int, hires: Int) -> Text {
   (name, skills) = (person.profile.name, person.profile.skills.label())
-  if person.departure is some(gone) { return "{name}, {skills}. {gone.reason.label}." }
+  if person.departure is some(gone) { return "{name}, {skills}. {gone.reason.status}." }
   "{name}, {skills}. {inbox.with_noun("open invitation", "open invitations")}, "
     + "{person.jobs_in_hand} of {person.profile.capacity} slots in use, "
     + "{hires.with_noun("hire", "hires")} in 30 days."
