@@ -26,10 +26,11 @@ pub live market = @current.world.market
 pub live early_winners = @current.early_winners
 pub live now = @current.now()
 pub live settings = @current.policy()
+pub live has_begun = @current.has_begun()
 pub live is_over = @current.is_over()
 
 // Until the year has begun, the figures are those of the December before it.
-pub live period = if @now == 0 { tally.month(-1) } else { tally.whole_year }
+pub live period = if @has_begun { tally.whole_year } else { tally.month(-1) }
 pub live totals = @current.tally(@period)
 pub live untouched_totals = @current.untouched_tally(@period)
 

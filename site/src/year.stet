@@ -60,6 +60,8 @@ pub fn Year.diary(self) -> Diary { Diary { seed: @seed, changes: @changes, now: 
 
 pub fn Year.now(self) -> Hour { @world.market.now }
 
+pub fn Year.has_begun(self) -> Bool { @now() > 0 }
+
 pub fn Year.is_over(self) -> Bool { @now() >= calendar.year }
 
 // The months that have had any trade, including the one that's under way.

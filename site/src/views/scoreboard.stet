@@ -6,7 +6,7 @@ import ../session
 pub view Scoreboard() {
   <section class="scoreboard" aria-labelledby="scoreboard-title">
     <h2 id="scoreboard-title" class="eyebrow">
-      if session.now == 0 {
+      if not session.has_begun {
         "Last December, before you took over"
       } else if session.is_over {
         "Your year"
@@ -22,7 +22,7 @@ pub view Scoreboard() {
 
 view Tile(measure: Measure) {
   live is_met = measure.is_met(session.totals)
-  live is_judged = session.now > 0 and measure.of(session.totals) is not none
+  live is_judged = session.has_begun and measure.of(session.totals) is not none
 
   // The other measures are rates, so a month of them can be set beside a year's goal.
   is_count = measure == :departures
@@ -31,7 +31,7 @@ view Tile(measure: Measure) {
     <h3 tabindex="0" data-tip={measure.meaning}>{measure.label}</h3>
     <p class="figures">
       <strong class="value">{measure.show(measure.of(session.totals))}</strong>
-      if session.now > 0 {
+      if session.has_begun {
         <span class="habit">"old habit {measure.show(measure.of(session.untouched_totals))}"</span>
       } else if is_count {
         <span class="period">"in December alone"</span>

@@ -82,7 +82,7 @@ view PlayButton() {
       "Pause"
     } else {
       <Icon name={icons.play}/>
-      if session.now == 0 { "Start the year" } else { "Play" }
+      if session.has_begun { "Play" } else { "Start the year" }
     }
   </button>
 }

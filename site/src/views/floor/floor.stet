@@ -34,7 +34,7 @@ pub view Floor() {
       if @chosen is some(id) {
         <JobStory job={session.market.jobs[id]} back="All jobs" on.close={close_story(id)}/>
       } else {
-        if session.now == 0 { <Briefing/> }
+        if not session.has_begun { <Briefing/> }
         <JobList stands={@stands} on.choose={choose(value)} on.point={@pointed_at = value}/>
       }
     </section>

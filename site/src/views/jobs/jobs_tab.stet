@@ -7,7 +7,7 @@ pub view JobsTab() {
   <div class="tab-intro">
     <p>
       "These are the jobs that closed "
-      if session.now == 0 {
+      if not session.has_begun {
         "last December, before you took over."
       } else if session.is_over {
         "this year."

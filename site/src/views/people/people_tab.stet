@@ -13,7 +13,7 @@ pub view PeopleTab() {
   <div class="tab-intro">
     <p>
       "Hires and unpaid hours are "
-      if session.now == 0 { "last December's." } else { "this year's." }
+      if session.has_begun { "this year's." } else { "last December's." }
       " Ratings and reply chances are what the console has learned so far."
     </p>
     <ul class="key">
