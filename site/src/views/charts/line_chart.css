@@ -23,5 +23,5 @@ i.worn_out, .key .worn_out::before { width: 12px; height: 11px; border-radius: 0
 i.gave_up, .key .gave_up::before { width: 9px; height: 9px; border-radius: 0; }
 
 @media (max-width: 30rem) {
-  .plot .column span { font-size: 0.62rem; }
+  :global(.plot) .column span { font-size: 0.62rem; }
 }

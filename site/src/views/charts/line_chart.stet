@@ -3,7 +3,8 @@
 import ../../figures/measure { Measure }
 import ../../figures/tally { Tally }
 import ../../market/freelancer { Reason }
-import ../marks
+import ../marks { Mark }
+import ./chart { Chart }
 import ./scale { Scale }
 
 // `habit` is what to compare with. A marked column is shaded. An unfinished one has hollow dots,
@@ -27,8 +28,8 @@ pub view LineChart(measure: Measure, columns: [Column], note: Str, shows_reasons
   live habit = columns.map(it => measure.of(try it.habit))
   live axis = axis_for(measure, (@yours + @habit).filter_map(it => it))
 
-  <figure class="chart panel" id="chart-{measure.name}">
-    <figcaption>
+  <Chart id="chart-{measure.name}" label="{measure.label}, {note}" axis={@axis}>
+    view caption() {
       <h3>{measure.label}</h3>
       <small>{note}</small>
       if shows_reasons {
@@ -37,58 +38,42 @@ pub view LineChart(measure: Measure, columns: [Column], note: Str, shows_reasons
           for reason in @reasons { <li class={reason.name}>{reason.label}</li> }
         </ul>
       }
-    </figcaption>
-    <div
-      class="plot"
-      role="group"
-      aria-label="{measure.label}, {note}"
-      tabindex="0"
-      on.keydown={marks.walk(event, "#chart-{measure.name} .column")}
-    >
-      for tick in @axis.ticks() {
-        <div class="tick" style.bottom="{@axis.percent(tick)}%">
-          <span>{measure.brief(tick)}</span>
-        </div>
+    }
+    view tick_text(tick) { {measure.brief(tick)} }
+    <div class="goal-line" style.bottom="{@axis.percent(measure.goal)}%"></div>
+    <svg viewBox="0 0 {columns.size} 100" preserveAspectRatio="none" aria-hidden="true">
+      for reason in @reasons {
+        <polyline class={reason.name} points={points(columns.map(it => it.left(reason)), @axis)}/>
       }
-      <div class="goal-line" style.bottom="{@axis.percent(measure.goal)}%"></div>
-      <svg viewBox="0 0 {columns.size} 100" preserveAspectRatio="none" aria-hidden="true">
+      if columns.any(it => it.is_unfinished) {
+        <polyline class="habit faint" points={points(@habit, @axis)}/>
+        <polyline class="yours faint" points={points(@yours, @axis)}/>
+      }
+      <polyline class="habit" points={points(finished(@habit, columns), @axis)}/>
+      <polyline class="yours" points={points(finished(@yours, columns), @axis)}/>
+    </svg>
+    for at, column in columns key at {
+      <Mark
+        words={describe(measure, column)}
+        place={at}
+        class="column"
+        class.marked={column.is_marked}
+        class.unfinished={column.is_unfinished}
+      >
         for reason in @reasons {
-          <polyline class={reason.name} points={points(columns.map(it => it.left(reason)), @axis)}/>
+          value = column.left(reason) else continue
+          <i class={reason.name} style.bottom="{@axis.percent(value)}%"></i>
         }
-        if columns.any(it => it.is_unfinished) {
-          <polyline class="habit faint" points={points(@habit, @axis)}/>
-          <polyline class="yours faint" points={points(@yours, @axis)}/>
+        if @habit[at] is some(value) {
+          <i class="habit" style.bottom="{@axis.percent(value)}%"></i>
         }
-        <polyline class="habit" points={points(finished(@habit, columns), @axis)}/>
-        <polyline class="yours" points={points(finished(@yours, columns), @axis)}/>
-      </svg>
-      for at, column in columns key at {
-        words = describe(measure, column)
-        <div
-          class="column"
-          class.marked={column.is_marked}
-          class.unfinished={column.is_unfinished}
-          role="img"
-          aria-label={words}
-          data-tip={words}
-          data-place={at}
-          tabindex="-1"
-        >
-          for reason in @reasons {
-            value = column.left(reason) else continue
-            <i class={reason.name} style.bottom="{@axis.percent(value)}%"></i>
-          }
-          if @habit[at] is some(value) {
-            <i class="habit" style.bottom="{@axis.percent(value)}%"></i>
-          }
-          if @yours[at] is some(value) {
-            <i class="yours" style.bottom="{@axis.percent(value)}%"></i>
-          }
-          <span>{column.label}</span>
-        </div>
-      }
-    </div>
-  </figure>
+        if @yours[at] is some(value) {
+          <i class="yours" style.bottom="{@axis.percent(value)}%"></i>
+        }
+        <span>{column.label}</span>
+      </Mark>
+    }
+  </Chart>
 }
 
 // The share of jobs filled stays high, so its axis needn't reach down to zero.

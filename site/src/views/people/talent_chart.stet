@@ -1,8 +1,9 @@
 // Hires against quality, as the console sees it or as it really is. No other view shows talent.
 import ../../figures/people { Person, stars_text }
 import ../../session
+import ../charts/chart { Chart }
 import ../charts/scale { Scale }
-import ../marks
+import ../marks { Mark }
 
 // It runs from 2.5 to 5 stars, unless somebody is outside that.
 fn axis_holding(stars: [Int]) -> Scale {
@@ -27,52 +28,38 @@ pub view TalentChart(everyone: [Person]) {
     if @is_revealed { talent(person) } else { person.rating }
   }
 
-  <figure class="chart panel" id="talent">
-    <figcaption>
+  <Chart id="talent" label="Hires by stars" axis={@axis}>
+    view caption() {
       <h3>
         if @is_revealed { "Hires by true talent" } else { "Hires by the console's rating" }
       </h3>
       <label>
         <input type="checkbox" role="switch" checked={edit @is_revealed}/>"Reveal hidden talent"
       </label>
-    </figcaption>
-    <div
-      class="plot"
-      role="group"
-      aria-label="Hires by stars"
-      tabindex="0"
-      on.keydown={marks.walk(event, "#talent .point")}
-    >
-      for tick in @axis.ticks() {
-        <div class="tick" style.bottom="{@axis.percent(tick)}%"><span>"{tick}"</span></div>
-      }
-      for tick in @stars_axis.ticks() {
-        <span class="stars" style.left="{@stars_axis.percent(tick)}%">"{F64(tick) / 100.0} ★"</span>
-      }
-      for person in everyone.sorted_by(it => it.id) {
-        stars = stars_of(person)
-        words =
-          "{person.name}: {stars_text(stars)} stars, {person.hires.with_noun("hire", "hires")}"
-        <i
-          class="point {person.standing.name}"
-          class.gone={not person.is_here}
-          style.left="{@stars_axis.percent(stars)}%"
-          style.bottom="{@axis.percent(person.hires)}%"
-          role="img"
-          aria-label={words}
-          data-tip={words}
-          data-place={stars}
-          tabindex="-1"
-        ></i>
-      }
-    </div>
-    <p class="finding">
-      if @is_revealed {
-        "{@gifted.size} people deserve {stars_text(talented)} stars or more. "
-        "Of those, {@gifted.count(it => it.hires == 0)} got no work and {@gifted.count(it => not it.is_here)} left."
-      } else {
-        "Anyone with no reviews is guessed at 3.5 stars. Hollow dots have left."
-      }
-    </p>
-  </figure>
+    }
+    for tick in @stars_axis.ticks() {
+      <span class="stars" style.left="{@stars_axis.percent(tick)}%">"{F64(tick) / 100.0} ★"</span>
+    }
+    for person in everyone.sorted_by(it => it.id) {
+      stars = stars_of(person)
+      <Mark
+        words="{person.name}: {stars_text(stars)} stars, {person.hires.with_noun("hire", "hires")}"
+        place={stars}
+        class="point {person.standing.name}"
+        class.gone={not person.is_here}
+        style.left="{@stars_axis.percent(stars)}%"
+        style.bottom="{@axis.percent(person.hires)}%"
+      />
+    }
+    view finding() {
+      <p class="finding">
+        if @is_revealed {
+          "{@gifted.size} people deserve {stars_text(talented)} stars or more. "
+          "Of those, {@gifted.count(it => it.hires == 0)} got no work and {@gifted.count(it => not it.is_here)} left."
+        } else {
+          "Anyone with no reviews is guessed at 3.5 stars. Hollow dots have left."
+        }
+      </p>
+    }
+  </Chart>
 }
