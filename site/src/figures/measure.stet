@@ -20,6 +20,14 @@ pub fn Measure.of(self, sum: Tally) -> Int? {
   }
 }
 
+// The part of the measure of departures that's for one reason.
+pub fn departures_for(reason: Reason, sum: Tally) -> Int {
+  10 * match reason {
+    :worn_out => sum.worn_out
+    :gave_up => sum.gave_up
+  }
+}
+
 pub fn Measure.is_met(self, sum: Tally) -> Bool {
   value = @of(sum) else return false
   if self == :filled { value >= @goal } else { value <= @goal }

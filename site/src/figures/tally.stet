@@ -1,6 +1,5 @@
 // Adds up what happened in a stretch of time. A job counts on the day that it closes.
 import ../market/calendar { Hour }
-import ../market/freelancer { Reason }
 import ../market/invitation { PersonId }
 import ../market/job { Job }
 import ../market/market { Market }
@@ -15,13 +14,6 @@ pub data Tally {
   unpaid_hours: Int = 0,
   worn_out: Int = 0,
   gave_up: Int = 0,
-}
-
-pub fn Tally.left(self, reason: Reason) -> Int {
-  match reason {
-    :worn_out => @worn_out
-    :gave_up => @gave_up
-  }
 }
 
 // `from` is included and `to` isn't.

@@ -3,9 +3,10 @@ import worker
 import ../console/policy { Policy }
 import ../figures/measure { Measure, goals_met }
 import ../figures/tally { Tally }
+import ../market/freelancer { Reason }
 import ../rehearsal
 import ../session
-import ./charts/line_chart { Column, LineChart }
+import ./charts/line_chart { Column, LineChart, Part }
 
 // Each year that has been rehearsed, by its market and its policy, so that none is played twice.
 var played = Map<(Int, Policy), Tally>()
@@ -57,7 +58,7 @@ pub view RehearsalTab() {
         measure={it}
         columns={columns()}
         note="by {@axis_name}"
-        shows_reasons={it == :departures}
+        parts={if it == :departures { departures_by_reason() } else { [] }}
       />
     }
   </div>
@@ -92,5 +93,13 @@ fn columns() -> List<Column> {
     title: "At {rehearsal.size_text(size)}",
     yours: outcome(size),
     is_marked: size == session.settings,
+  })
+}
+
+fn departures_by_reason() -> List<Part> {
+  Reason.all.map(reason => Part {
+    name: reason.name,
+    label: reason.label,
+    values: @sizes.map(size => measure.departures_for(reason, try outcome(size))),
   })
 }

@@ -17,7 +17,7 @@ i.habit { width: 4px; height: 4px; }
 .unfinished i { width: 10px; height: 10px; border: 1.5px solid var(--tone); background: var(--card); }
 .unfinished i.habit { width: 7px; height: 7px; }
 
-/* Each reason for leaving has its own shape, which still shows behind the total's dot. */
+/* The parts of departures are the reasons for leaving. Each has its own shape, which still shows behind the total's dot. */
 .key { margin-left: auto; color: var(--foreground); }
 i.worn_out, .key .worn_out::before { width: 12px; height: 11px; border-radius: 0; clip-path: polygon(50% 0, 100% 100%, 0 100%); }
 i.gave_up, .key .gave_up::before { width: 9px; height: 9px; border-radius: 0; }

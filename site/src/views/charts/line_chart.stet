@@ -2,7 +2,6 @@
 // words and dots are HTML on top of them.
 import ../../figures/measure { Measure }
 import ../../figures/tally { Tally }
-import ../../market/freelancer { Reason }
 import ../marks { Mark }
 import ./chart { Chart }
 import ./scale { Scale }
@@ -18,12 +17,11 @@ pub data Column {
   is_unfinished: Bool = false,
 }
 
-// In tenths, as a measure is.
-fn Column.left(self, reason: Reason) -> Int? { 10 * (try @yours).left(reason) }
+// A part of the measure's total, which has a line of its own and a place in the key. `name` is its
+// class, and it has a value for each column, in tenths as the measure does.
+pub data Part { key name: Literal, label: Text, values: List<Int?> }
 
-// With `shows_reasons`, each reason for leaving has a line of its own.
-pub view LineChart(measure: Measure, columns: [Column], note: Str, shows_reasons: Bool = false) {
-  live reasons = Reason.all.filter(_ => shows_reasons)
+pub view LineChart(measure: Measure, columns: [Column], note: Str, parts: [Part] = []) {
   live yours = columns.map(it => measure.of(try it.yours))
   live habit = columns.map(it => measure.of(try it.habit))
   live axis = axis_for(measure, (@yours + @habit).filter_map(it => it))
@@ -32,18 +30,18 @@ pub view LineChart(measure: Measure, columns: [Column], note: Str, shows_reasons
     view caption() {
       <h3>{measure.label}</h3>
       <small>{note}</small>
-      if shows_reasons {
+      if not parts.is_empty() {
         <ul class="key">
           <li class="yours">"Total"</li>
-          for reason in @reasons { <li class={reason.name}>{reason.label}</li> }
+          for part in parts { <li class={part.name}>{part.label}</li> }
         </ul>
       }
     }
     view tick_text(tick) { {measure.brief(tick)} }
     <div class="goal-line" style.bottom="{@axis.percent(measure.goal)}%"></div>
     <svg viewBox="0 0 {columns.size} 100" preserveAspectRatio="none" aria-hidden="true">
-      for reason in @reasons {
-        <polyline class={reason.name} points={points(columns.map(it => it.left(reason)), @axis)}/>
+      for part in parts {
+        <polyline class={part.name} points={points(part.values, @axis)}/>
       }
       if columns.any(it => it.is_unfinished) {
         <polyline class="habit faint" points={points(@habit, @axis)}/>
@@ -60,9 +58,9 @@ pub view LineChart(measure: Measure, columns: [Column], note: Str, shows_reasons
         class.marked={column.is_marked}
         class.unfinished={column.is_unfinished}
       >
-        for reason in @reasons {
-          value = column.left(reason) else continue
-          <i class={reason.name} style.bottom="{@axis.percent(value)}%"></i>
+        for part in parts {
+          value = part.values[at] else continue
+          <i class={part.name} style.bottom="{@axis.percent(value)}%"></i>
         }
         if @habit[at] is some(value) {
           <i class="habit" style.bottom="{@axis.percent(value)}%"></i>
