@@ -101,7 +101,7 @@ those jobs, though their invitations still fill inboxes as other jobs see them.
 - **An extra seat is a last resort.** With **Top up short waves**, a wave that isn't full once every
   free person is in it goes on to those whom only the inbox limit kept out, even if nobody was free.
   They have extra seats, and nobody else does, so an extra seat is never a reserved one. The emptiest
-  inbox comes first, and rank breaks a tie. In every other way it's an ordinary invitation.
+  inbox comes first, and rank breaks a tie.
 - **What's recorded of a wave is true, and never changes.** That's what it was sized for, who has
   which kind of seat, and whether it went out short or early. It's early only if the wait then in
   force wasn't over.
@@ -153,9 +153,9 @@ console sees nothing else. A rehearsal plays the real people too, but it's you w
   compare them with the owner's figures or with sums that are worked out separately from the market's
   history. They cover the example above, that the hires and unpaid hours in Freelancers add up to the
   tiles', that jobs on the floor never overlap, and that the page fits a phone.
-- Nothing under "The other rules" is proved, so those rest on tests. For older saves, seven whole
-  years are compared with checksums from before the newer settings, and two such saves are opened.
-  No test covers a touch that stops a gliding page, since a test's page never glides.
+- "The other rules", below, rest on tests alone. For older saves, seven whole years are compared with
+  checksums from before the newer settings, and two such saves are opened. No test covers a touch
+  that stops a gliding page, since a test's page never glides.
 
 ## Known limits
 
@@ -178,7 +178,8 @@ console sees nothing else. A rehearsal plays the real people too, but it's you w
 - With one wave, the wait and the switch that skips it are disabled. With no inbox limit, the other
   two switches are. A disabled switch does nothing and keeps its position, and "Your changes" leaves
   it out.
-- An answer at exactly 48 hours is in time.
+- Once an invitation is sent, its kind of seat makes no difference to what becomes of it. An answer
+  at exactly 48 hours is in time.
 - "Proposals expected" assumes that everyone has time to answer. Jobs often close sooner, so fewer
   arrive. A job's story, the hint under the aim and the help each say so.
 - The early winners are the ten who won most in the two months before January.

@@ -1,4 +1,4 @@
-// What a wave owes to freelancers, in terms of the market's books alone. The claims in waves.stet
+// What a wave owes to freelancers, in terms of the market's books alone. The claims in this folder
 // use these. None of it runs. Its limits are written out, and not taken from the code that it
 // judges.
 import ../market/calendar { Hour }

@@ -16,6 +16,7 @@ pub fn detail(it: Measure, sum: Tally) -> Text {
     :filled => "{sum.filled.with_commas()} clients hired someone, and {(sum.closed - sum.filled).with_commas()} left."
     :unpaid => "{sum.invitations.with_commas()} invitations led to {sum.unpaid_hours.with_commas()} hours of unpaid proposals."
     :concentration => "The early winners took {sum.early_wins.with_commas()} of the {sum.filled.with_commas()} jobs."
-    :departures => "{sum.worn_out} left {Reason.worn_out.phrase}, and {sum.gave_up} {Reason.gave_up.phrase}."
+    :departures =>
+      "{sum.worn_out} left {Reason.worn_out.phrase}, and {sum.gave_up} {Reason.gave_up.phrase}."
   }
 }

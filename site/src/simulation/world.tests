@@ -144,6 +144,11 @@ test "an invitation that gets no answer lapses after just two days, in any marke
   }
 }
 
+test "an answer at exactly 48 hours is in time" {
+  sent = market_on(30).jobs.flat_map(job => job.invitations)
+  expect sent.any(it => it.status == :declined and it.closed_at == it.sent_at + 48)
+}
+
 test "every review is of the person who did the work" (seed: u16) {
   set_time_limit(120s)
   world = World(seed)

@@ -9,7 +9,9 @@ pub view SpreadChart(everyone: [Person]) {
   live half = people.winners_of_half(everyone.map(it => it.hires))
 
   <Chart id="spread" label="Hires for each freelancer" axis={@axis}>
-    view caption() { <h3>"Who gets the work"</h3><small>"hires for each freelancer"</small> }
+    view caption() {
+      <h3>"Who gets the work"</h3><small>"hires for each freelancer"</small>
+    }
     for at, person in everyone {
       <Mark
         words="{person.name}: {person.hires}"
